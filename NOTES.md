@@ -1,0 +1,18 @@
+# Notes
+
+## Open questions
+SPEC.md leaves these open. Each has the answer that the package gives today.
+- **Can an item join a batch whose deadline has passed, if nobody has polled yet?** No. `add` releases that batch first, and the item starts a new one. It leaves other keys' overdue batches to `poll`.
+- **Does a batch that's exactly at a limit leave at once?** Yes, for weight as well as for count, though an item that weighs nothing would still have fitted.
+
+## What must always hold
+1. Once I've flushed, every item that I added has left in exactly one batch, under its own key.
+2. A key's items leave in the order that I added them.
+3. No batch is empty, or over the count or weight limit. The one exception is an item that's too heavy by itself, which leaves alone and flagged, after those waiting ahead of it.
+4. Polling before the reported deadline releases nothing. Polling at or after it releases everything that's due, and nothing else.
+5. If I poll at each deadline, no item waits longer than the age limit.
+6. A key with nothing waiting takes no memory.
+
+## Other rules
+- When one call releases several keys' batches, the earliest deadline goes first, and then the least key.
+- Each time is taken as it's given, even if the clock has run backwards. A batch's deadline is the earliest of its items' times, plus the age limit.
