@@ -1,0 +1,78 @@
+fn at(seconds: Int) -> Moment { Moment.from_seconds(seconds) }
+
+fn new_batcher() -> Batcher<Text, Int> { Batcher.new(Limits { max_age: 10s }) }
+
+fn batch(key: Str, items: [Int], reason: Reason) -> Batch<Text, Int> {
+  Batch { key, items, reason }
+}
+
+test "an empty batcher has no deadline, and releases nothing" {
+  var batcher = new_batcher()
+  expect batcher.next_deadline() is none
+  expect batcher.poll(at(100)) == [] and batcher.flush() == []
+}
+
+test "a batch leaves at its first item's deadline, and not a moment before" {
+  var batcher = new_batcher()
+  expect batcher.add("a", 1, at(0)) == [] and batcher.add("a", 2, at(9)) == []
+  expect batcher.next_deadline() == at(10)
+  expect batcher.poll(at(10) - 1us) == []
+  expect batcher.poll(at(10)) == [batch("a", [1, 2], :age)]
+  expect batcher.next_deadline() is none
+}
+
+test "a late poll releases all that's due, by deadline and then by key" {
+  var batcher = new_batcher()
+  for (key, item, second) in [("z", 1, 0), ("c", 2, 1), ("b", 3, 1), ("a", 4, 6)] {
+    expect batcher.add(key, item, at(second)) == []
+  }
+
+  expect batcher.poll(at(15))
+    == [batch("z", [1], :age), batch("b", [3], :age), batch("c", [2], :age)]
+  expect batcher.next_deadline() == at(16)
+}
+
+test "a flush releases everything once, in the same order as a poll" {
+  var batcher = new_batcher()
+  for (key, item, second) in [("b", 1, 0), ("a", 2, 1), ("b", 3, 2)] {
+    expect batcher.add(key, item, at(second)) == []
+  }
+
+  expect batcher.flush() == [batch("b", [1, 3], :flush), batch("a", [2], :flush)]
+  expect batcher.flush() == [] and batcher.next_deadline() is none
+}
+
+test "an item doesn't join an overdue batch, and leaves other keys to the next poll" {
+  var batcher = new_batcher()
+  expect batcher.add("a", 1, at(0)) == [] and batcher.add("b", 2, at(0)) == []
+  expect batcher.add("a", 3, at(10)) == [batch("a", [1], :age)]
+  expect batcher.poll(at(10)) == [batch("b", [2], :age)]
+  expect batcher.next_deadline() == at(20)
+}
+
+test "when the clock runs backwards, items keep their order and the deadline comes forward" {
+  var batcher = new_batcher()
+  expect batcher.add("a", 1, at(100)) == [] and batcher.poll(at(50)) == []
+  expect batcher.add("a", 2, at(50)) == []
+  expect batcher.next_deadline() == at(60)
+  expect batcher.poll(at(60)) == [batch("a", [1, 2], :age)]
+  expect batcher.next_deadline() is none
+}
+
+test "one time far in the future doesn't disturb later batches" {
+  var batcher = new_batcher()
+  expect batcher.poll(at(9_000_000_000)) == [] and batcher.add("a", 1, at(0)) == []
+  expect batcher.next_deadline() == at(10) and batcher.poll(at(9)) == []
+}
+
+test "with an age limit of zero, an item is due as soon as it arrives" {
+  var batcher = Batcher<Text, Int>.new(Limits { max_age: 0s })
+  expect batcher.add("a", 1, at(5)) == [] and batcher.next_deadline() == at(5)
+  expect batcher.poll(at(5)) == [batch("a", [1], :age)]
+}
+
+test "a deadline past the end of time stays in the future" {
+  var batcher = Batcher<Text, Int>.new(Limits { max_age: Duration.from_seconds(Int.max_value()) })
+  expect batcher.add("a", 1, at(5)) == [] and batcher.poll(at(500_000_000_000)) == []
+  expect batcher.flush() == [batch("a", [1], :flush)]
+}

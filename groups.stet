@@ -1,0 +1,45 @@
+// The items that are waiting, grouped by key, with an index of the groups by deadline. This module
+// keeps the two in step, and knows nothing about limits.
+
+import sorted { SortedMap }
+
+// The items that are waiting under one key, in arrival order.
+pub data Group<T: Owned> { items: List<T>, deadline: Moment }
+
+// A group's place in line: its deadline, and then its key to break a tie.
+pub type Turn<K> = (Moment, K)
+
+pub type Groups<K: Key + Ordered + Copy + Owned, T: Owned> {
+  by_key: Map<K, Group<T>>,
+  by_deadline: SortedMap<Turn<K>, ()>,
+}
+
+pub fn Groups.new() -> Groups<K, T> { Groups { by_key: Map(), by_deadline: SortedMap.new() } }
+
+pub fn Groups.get(self, key: K) -> read Group<T>? { @by_key.get(key) }
+
+// Returns the earliest deadline and its key. Of keys that tie, it returns the least.
+pub fn Groups.earliest(self) -> read Turn<K>? { (try @by_deadline.first()).key }
+
+// Adds an item to the end of its key's group, which then has to leave by the item's deadline too.
+pub fn Groups.append(edit self, key: K, take item: T, deadline: Moment) {
+  if edit @by_key.get(key) is some(group) {
+    group.items.push(item)
+    if deadline < group.deadline {
+      _ = @by_deadline.remove((group.deadline, key))
+      _ = @by_deadline.put((deadline, key), ())
+      group.deadline = deadline
+    }
+  } else {
+    @by_key[key] = Group { items: [item], deadline }
+    _ = @by_deadline.put((deadline, key), ())
+  }
+}
+
+pub fn Groups.remove(edit self, key: K) -> Group<T> {
+  require @get(key) is not none
+
+  group = @by_key.swap_remove(key) else never
+  _ = @by_deadline.remove((group.deadline, key))
+  group
+}
