@@ -7,13 +7,18 @@ pub module
 
 import ./groups { Groups }
 
+pub type Count = Int where it >= 1
 pub type Age = Duration where it >= 0s
 
 // The limits on each batch. They apply to each key separately.
-pub data Limits { max_age: Age }
+pub data Limits {
+  max_count: Count = Int.max_value(),  // Leave it out for no limit.
+  max_age: Age,
+}
 
 // Why a batch left.
 pub type Reason =
+  | count  // It reached the count limit.
   | age    // Its deadline had come.
   | flush  // The caller asked for it.
 
@@ -35,6 +40,10 @@ pub fn Batcher.add(edit self, key: K, take item: T, now: Moment) -> List<Batch<K
   }
 
   @groups.append(key, item, now + @limits.max_age)
+  if @groups.get(key) is some(group) and group.items.size >= @limits.max_count {
+    released.push(@release(key, :count))
+  }
+
   released
 }
 

@@ -1,6 +1,6 @@
 fn at(seconds: Int) -> Moment { Moment.from_seconds(seconds) }
 
-fn new_batcher() -> Batcher<Text, Int> { Batcher.new(Limits { max_age: 10s }) }
+fn new_batcher() -> Batcher<Text, Int> { Batcher.new(Limits { max_count: 3, max_age: 10s }) }
 
 fn batch(key: Str, items: [Int], reason: Reason) -> Batch<Text, Int> {
   Batch { key, items, reason }
@@ -75,4 +75,21 @@ test "a deadline past the end of time stays in the future" {
   var batcher = Batcher<Text, Int>.new(Limits { max_age: Duration.from_seconds(Int.max_value()) })
   expect batcher.add("a", 1, at(5)) == [] and batcher.poll(at(500_000_000_000)) == []
   expect batcher.flush() == [batch("a", [1], :flush)]
+}
+
+test "a batch leaves as soon as it reaches the count limit, and takes its deadline with it" {
+  var batcher = new_batcher()
+  for (key, item, second) in [("a", 1, 0), ("b", 2, 1), ("a", 3, 2), ("b", 4, 3)] {
+    expect batcher.add(key, item, at(second)) == []
+  }
+
+  expect batcher.add("a", 5, at(4)) == [batch("a", [1, 3, 5], :count)]
+  expect batcher.next_deadline() == at(11)
+  expect batcher.flush() == [batch("b", [2, 4], :flush)]
+}
+
+test "with a count limit of one, nothing waits" {
+  var batcher = Batcher<Text, Int>.new(Limits { max_count: 1, max_age: 10s })
+  expect batcher.add("a", 1, at(0)) == [batch("a", [1], :count)]
+  expect batcher.next_deadline() is none
 }
