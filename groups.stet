@@ -3,8 +3,10 @@
 
 import sorted { SortedMap }
 
-// The items that are waiting under one key, in arrival order.
-pub data Group<T: Owned> { items: List<T>, deadline: Moment }
+pub type Weight = Int where it >= 0
+
+// The items that are waiting under one key, in arrival order, with their total weight.
+pub data Group<T: Owned> { items: List<T>, weight: Weight, deadline: Moment }
 
 // A group's place in line: its deadline, and then its key to break a tie.
 pub type Turn<K> = (Moment, K)
@@ -22,16 +24,17 @@ pub fn Groups.get(self, key: K) -> read Group<T>? { @by_key.get(key) }
 pub fn Groups.earliest(self) -> read Turn<K>? { (try @by_deadline.first()).key }
 
 // Adds an item to the end of its key's group, which then has to leave by the item's deadline too.
-pub fn Groups.append(edit self, key: K, take item: T, deadline: Moment) {
+pub fn Groups.append(edit self, key: K, take item: T, weight: Weight, deadline: Moment) {
   if edit @by_key.get(key) is some(group) {
     group.items.push(item)
+    group.weight += weight
     if deadline < group.deadline {
       _ = @by_deadline.remove((group.deadline, key))
       _ = @by_deadline.put((deadline, key), ())
       group.deadline = deadline
     }
   } else {
-    @by_key[key] = Group { items: [item], deadline }
+    @by_key[key] = Group { items: [item], weight, deadline }
     _ = @by_deadline.put((deadline, key), ())
   }
 }
