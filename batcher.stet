@@ -68,6 +68,9 @@ pub fn Batcher.add(
   released
 }
 
+// Returns the number of keys that have items waiting. Nothing is kept for any other key.
+pub fn Batcher.key_count(self) -> Size { @groups.size() }
+
 // Returns the earliest time at which `poll` would release something, or none if nothing is waiting.
 // Any call that edits the batcher may change it.
 pub fn Batcher.next_deadline(self) -> Moment? { @groups.earliest()?.0 }

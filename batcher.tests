@@ -1,3 +1,5 @@
+import sim
+
 fn at(seconds: Int) -> Moment { Moment.from_seconds(seconds) }
 
 fn new_batcher() -> Batcher<Text, Int> {
@@ -151,4 +153,39 @@ test "when two limits apply, age comes before weight, and so does count" {
   expect add(edit batcher, "a", 50, at(10)) == [batch("a", [90], :age)]
   expect add(edit batcher, "a", 25, at(10)) == []
   expect add(edit batcher, "a", 25, at(10)) == [batch("a", [50, 25, 25], :count)]
+}
+
+test "a key is forgotten however its batch leaves" {
+  var batcher = new_batcher()
+  for key in ["count", "weight", "oversized", "age"] { _ = add(edit batcher, key, 1, at(0)) }
+  _ = add(edit batcher, "flush", 1, at(5))
+  expect batcher.key_count() == 5
+
+  for (key, item) in [("count", 1), ("count", 1), ("weight", 99), ("oversized", 101)] {
+    _ = add(edit batcher, key, item, at(5))
+  }
+
+  expect batcher.key_count() == 2
+  expect batcher.poll(at(10)).size == 1 and batcher.key_count() == 1
+  expect batcher.flush().size == 1 and batcher.key_count() == 0
+}
+
+// A copy of a Map gets a table as large as the original's, so this shows the room that's kept.
+fn bytes_to_copy(batcher: Batcher<Text, Int>) -> Int {
+  var copies = List<Batcher<Text, Int>>()
+  copies.reserve(1)
+  sim.bytes_allocated(() => copies.push(batcher))
+}
+
+test "a burst of keys gives its memory back" {
+  var batcher = new_batcher()
+  for n in 0..20_000 { _ = add(edit batcher, "burst {n}", 1, at(0)) }
+  _ = add(edit batcher, "straggler", 1, at(5))
+  expect bytes_to_copy(batcher) > 1_000_000
+
+  expect batcher.poll(at(10)).size == 20_000
+  expect bytes_to_copy(batcher) < 1000
+
+  expect batcher.flush().size == 1
+  expect bytes_to_copy(batcher) == bytes_to_copy(new_batcher())
 }

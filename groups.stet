@@ -14,9 +14,14 @@ pub type Turn<K> = (Moment, K)
 pub type Groups<K: Key + Ordered + Copy + Owned, T: Owned> {
   by_key: Map<K, Group<T>>,
   by_deadline: SortedMap<Turn<K>, ()>,
+  peak_size: Size,  // The most keys that by_key has held since it last gave memory back.
 }
 
-pub fn Groups.new() -> Groups<K, T> { Groups { by_key: Map(), by_deadline: SortedMap.new() } }
+pub fn Groups.new() -> Groups<K, T> {
+  Groups { by_key: Map(), by_deadline: SortedMap.new(), peak_size: 0 }
+}
+
+pub fn Groups.size(self) -> Size { @by_key.size }
 
 pub fn Groups.get(self, key: K) -> read Group<T>? { @by_key.get(key) }
 
@@ -36,6 +41,7 @@ pub fn Groups.append(edit self, key: K, take item: T, weight: Weight, deadline: 
   } else {
     @by_key[key] = Group { items: [item], weight, deadline }
     _ = @by_deadline.put((deadline, key), ())
+    @peak_size = max(@peak_size, @by_key.size)
   }
 }
 
@@ -44,5 +50,13 @@ pub fn Groups.remove(edit self, key: K) -> Group<T> {
 
   group = @by_key.swap_remove(key) else never
   _ = @by_deadline.remove((group.deadline, key))
+
+  // A Map keeps the room that its removed keys had. Giving that back only when three quarters of
+  // them have gone keeps the average cost of a removal constant.
+  if @by_key.size <= @peak_size / 4 {
+    @by_key.shrink_to_fit()
+    @peak_size = @by_key.size
+  }
+
   group
 }
