@@ -1,0 +1,133 @@
+// Compares the package, as a user sees it, with a slow model that keeps one list of arrivals.
+
+import batcher { Batch, Batcher, Limits, Reason }
+import random
+
+// The numbers are small so that keys collide, deadlines tie and limits are met exactly.
+type Small = Int where 0 <= it <= 12
+type Positive = Int where 1 <= it <= 8
+
+data Route { host: Int where 0 <= it <= 1, is_urgent: Bool }
+Route is Ordered
+
+data Item { id: Int, route: Route, weight: Int, arrived: Moment }
+
+type Model { limits: Limits, waiting: List<Item> = [] }
+
+fn Model.items_of(self, route: Route) -> List<Item> { @waiting.filter(item => item.route == route) }
+
+fn Model.deadline_of(self, route: Route) -> Moment? {
+  @items_of(route).map(item => item.arrived + @limits.max_age).min()
+}
+
+fn Model.release(edit self, route: Route, reason: Reason) -> List<Batch<Route, Item>> {
+  items = @items_of(route)
+  if items.is_empty() { return [] }
+  @waiting.retain(item => item.route != route)
+  [Batch { key: route, items, weight: items.sum(item => item.weight), reason }]
+}
+
+fn Model.add(edit self, item: Item) -> List<Batch<Route, Item>> {
+  route = item.route
+  var released = List<Batch<Route, Item>>()
+  if @deadline_of(route) is some(due) and item.arrived >= due { released += @release(route, :age) }
+  if (@items_of(route) + [item]).sum(each => each.weight) > @limits.max_weight {
+    released += @release(route, :weight)
+  }
+
+  @waiting.push(item)
+  if item.weight > @limits.max_weight { released += @release(route, :oversized) }
+  if @items_of(route).size == @limits.max_count { released += @release(route, :count) }
+  if @items_of(route).sum(each => each.weight) == @limits.max_weight {
+    released += @release(route, :weight)
+  }
+
+  released
+}
+
+fn Model.release_due(edit self, now: Moment, reason: Reason) -> List<Batch<Route, Item>> {
+  var released = List<Batch<Route, Item>>()
+  for item in @waiting.sorted_by(item => (item.arrived, item.route)) {
+    if now - item.arrived >= @limits.max_age { released += @release(item.route, reason) }
+  }
+
+  released
+}
+
+type Step = add(Route, Small) | wait(Small) | turn_clock_back(Small) | poll | wake | flush
+
+fn compare(limits: Limits, steps: [Step]) {
+  var real = Batcher<Route, Item>.new(limits), model = Model { limits }, now = Moment.epoch()
+  var added = List<Item>(), released = List<Batch<Route, Item>>()
+  for id, step in steps + [Step.flush] {
+    (actual, expected) = match step {
+      :add(route, weight) => {
+        item = Item { id, route, weight, arrived: now }
+        added.push(item)
+        (real.add(route, item, weight, now), model.add(item))
+      }
+      :wait(seconds) => {
+        now += seconds * 1s
+        continue
+      }
+      :turn_clock_back(seconds) => {
+        now -= seconds * 1s
+        continue
+      }
+      :poll => (real.poll(now), model.release_due(now, :age))
+      :wake => {
+        now = real.next_deadline() else continue
+        expect real.poll(now - 1us) == []
+        (real.poll(now), model.release_due(now, :age))
+      }
+      :flush => (real.flush(), model.release_due(now + 9999h, :flush))
+    }
+
+    expect actual == expected
+    expect real.next_deadline() == model.waiting.map(item => item.arrived + limits.max_age).min()
+    expect real.key_count() == Set.of(model.waiting.map(item => item.route)).size
+    released += actual
+  }
+
+  // This doesn't rely on the model. The sorts are stable, so they keep each key's order.
+  left = released.flat_map(batch => batch.items)
+  expect left.sorted_by(item => item.route) == added.sorted_by(item => item.route)
+}
+
+test "it agrees with the model" (count: Positive, weight: Positive, age: Small, steps: List<Step>) {
+  compare(Limits { max_count: count, max_weight: weight, max_age: age * 1s }, steps)
+}
+
+// Generated runs are short and flush often, so they seldom fill a batch.
+test "it agrees with the model over a long run" (seed: u64) {
+  var rng = random.new(seed), steps = List<Step>()
+  for _ in 0..300 {
+    steps.push(match rng.below(12) {
+      0 => :wait(rng.below(4))
+      1 => :turn_clock_back(rng.below(3))
+      2 => if rng.below(4) == 0 { :wake } else { :poll }
+      else => :add(
+        Route { host: rng.below(2), is_urgent: rng.below(2) == 0 },
+        rng.below(1 + rng.below(13)),
+      )
+    })
+  }
+
+  compare(
+    Limits {
+      max_count: 1 + rng.below(6),
+      max_weight: 1 + rng.below(16),
+      max_age: rng.below(6) * 1s,
+    },
+    steps,
+  )
+}
+
+unique type Voucher { code: Text }
+
+test "items don't have to be copyable or comparable" {
+  var vouchers = Batcher<Int, Voucher>.new(Limits { max_count: 2, max_age: 1s })
+  expect vouchers.add(7, Voucher { code: "A" }, 0, Moment.epoch()).is_empty()
+  released = vouchers.add(7, Voucher { code: "B" }, 0, Moment.epoch())
+  expect released.size == 1 and released[0].items.map(voucher => voucher.code) == ["A", "B"]
+}
