@@ -1,0 +1,13 @@
+import system { FakeLog, FakeStdout }
+
+test "the demo uploads each line once" {
+  var stdout = FakeStdout.new()
+  with Console = edit stdout, Log = FakeLog.new() { main() }
+  expect stdout.out.utf8_lossy().lines() == [
+    "3s web (count): GET / | GET /cart | POST /pay",
+    "6s audit (age): ann signed in",
+    "9s errors (weight): slow query",
+    "9s errors (oversized): a stack trace that is too long for one upload",
+    "10s audit (flush): ann signed out",
+  ]
+}
