@@ -55,6 +55,7 @@ pub fn Groups.remove(edit self, key: K) -> Group<T> {
   // them have gone keeps the average cost of a removal constant.
   if @by_key.size <= @peak_size / 4 {
     @by_key.shrink_to_fit()
+    @by_deadline = copy @by_deadline  // It has no shrink_to_fit, but a copy has no spare room.
     @peak_size = @by_key.size
   }
 
