@@ -16,8 +16,19 @@ pub type Groups<K: Key + Ordered + Copy + Owned, T: Owned> {
   by_deadline: SortedMap<Turn<K>, ()>,
   peak_size: Size,  // The most keys that by_key has held since it last gave memory back.
 }
+  // The index has each group's turn, and nothing else.
+  claim @by_deadline.is_valid()
+  claim every key, group in @by_key { @by_deadline.has((group.deadline, key)) }
+  claim every entry in @by_deadline.entries() {
+    @by_key.get(entry.key.1) is some(group) and group.deadline == entry.key.0
+  }
+
+  // The room that's kept is in proportion to the keys that are left.
+  claim @by_key.size <= @peak_size <= 4 * @by_key.size
 
 pub fn Groups.new() -> Groups<K, T> {
+  claim every key: K { result.get(key) is none }
+
   Groups { by_key: Map(), by_deadline: SortedMap.new(), peak_size: 0 }
 }
 
@@ -26,10 +37,33 @@ pub fn Groups.size(self) -> Size { @by_key.size }
 pub fn Groups.get(self, key: K) -> read Group<T>? { @by_key.get(key) }
 
 // Returns the earliest deadline and its key. Of keys that tie, it returns the least.
-pub fn Groups.earliest(self) -> read Turn<K>? { (try @by_deadline.first()).key }
+pub fn Groups.earliest(self) -> read Turn<K>? {
+  claim if result is some((deadline, key)) {
+    @get(key) is some(group) and group.deadline == deadline
+  }
+
+  claim every key: K {
+    if @get(key) is some(group) { result is some(turn) and turn <= (group.deadline, key) }
+  }
+
+  (try @by_deadline.first()).key
+}
 
 // Adds an item to the end of its key's group, which then has to leave by the item's deadline too.
 pub fn Groups.append(edit self, key: K, take item: T, weight: Weight, deadline: Moment) {
+  claim @get(key) is some(group)
+    and if (old self).get(key) is some(before) {
+      identical(group.items, before.items + [old item])
+        and group.weight == before.weight + weight
+        and group.deadline == min(before.deadline, deadline)
+    } else {
+      identical(group.items, [old item]) and group.weight == weight and group.deadline == deadline
+    }
+
+  claim every other: K {
+    other == key or identical(@get(other), (old self).get(other))
+  }
+
   if edit @by_key.get(key) is some(group) {
     group.items.push(item)
     group.weight += weight
@@ -47,6 +81,11 @@ pub fn Groups.append(edit self, key: K, take item: T, weight: Weight, deadline: 
 
 pub fn Groups.remove(edit self, key: K) -> Group<T> {
   require @get(key) is not none
+  claim (old self).get(key) is some(before) and identical(result, before)
+  claim @get(key) is none and @size() == (old self).size() - 1
+  claim every other: K {
+    other == key or identical(@get(other), (old self).get(other))
+  }
 
   group = @by_key.swap_remove(key) else never
   _ = @by_deadline.remove((group.deadline, key))
