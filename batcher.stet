@@ -36,8 +36,15 @@ pub type Batcher<K: Key + Ordered + Copy + Owned, T: Owned> {
   pub readonly limits: Limits,
   groups: Groups<K, T>,
 }
+  // No group is empty, and none waits after it has reached a limit.
+  claim all_have_room(@groups, @limits)
 
-pub fn Batcher.new(limits: Limits) -> Batcher<K, T> { Batcher { limits, groups: Groups.new() } }
+pub fn Batcher.new(limits: Limits) -> Batcher<K, T> {
+  claim result.limits == limits
+  claim every key: K { result.waiting(key).size == 0 }
+
+  Batcher { limits, groups: Groups.new() }
+}
 
 // Adds an item, and returns the batches of its key that have to leave now, in order. There are at
 // most two: one that the item couldn't join, and one that ends with the item.
@@ -48,10 +55,15 @@ pub fn Batcher.add(
   weight: Weight,
   now: Moment,
 ) -> List<Batch<K, T>> {
+  claim identical(items_of(result, key) + @waiting(key), (old self).waiting(key) + [old item])
+  claim result.size <= 2 and every batch in result { batch.key == key and @limits.allow(batch) }
+  claim every other: K { other == key or @is_unchanged(old self, other) }
+  claim @limits == old @limits
+
   var released = List<Batch<K, T>>()
   if @groups.get(key) is some(group)
       and @limits.reason_to_close(group, weight, now) is some(reason) {
-    released.push(@release(key, reason))
+    released.push(release(edit @groups, key, reason))
   }
 
   // No group has room for such an item, so those ahead of it have just left.
@@ -62,7 +74,7 @@ pub fn Batcher.add(
 
   @groups.append(key, item, weight, now + @limits.max_age)
   if @groups.get(key) is some(group) and @limits.reached_by(group) is some(reason) {
-    released.push(@release(key, reason))
+    released.push(release(edit @groups, key, reason))
   }
 
   released
@@ -73,30 +85,71 @@ pub fn Batcher.key_count(self) -> Size { @groups.size() }
 
 // Returns the earliest time at which `poll` would release something, or none if nothing is waiting.
 // Any call that edits the batcher may change it.
-pub fn Batcher.next_deadline(self) -> Moment? { @groups.earliest()?.0 }
+pub fn Batcher.next_deadline(self) -> Moment? {
+  claim if result is some(next) {
+    any key: K { @deadline_of(key) == next }
+  }
+
+  claim every key: K {
+    if @deadline_of(key) is some(deadline) { result is some(next) and next <= deadline }
+  }
+
+  @groups.earliest()?.0
+}
 
 // Releases every batch whose deadline is at or before `now`, by deadline and then by key.
-pub fn Batcher.poll(edit self, now: Moment) -> List<Batch<K, T>> { @release_until(now, :age) }
+pub fn Batcher.poll(edit self, now: Moment) -> List<Batch<K, T>> {
+  claim result.is_empty() == not ((old self).next_deadline() is some(next) and next <= now)
+  claim @released_until(old self, now, result, :age)
+
+  @release_until(now, :age)
+}
 
 // Releases everything, by deadline and then by key. Call it before you drop the batcher, or the
 // items that are waiting are dropped too.
-pub fn Batcher.flush(edit self) -> List<Batch<K, T>> { @release_until(none, :flush) }
+pub fn Batcher.flush(edit self) -> List<Batch<K, T>> {
+  claim @released_until(old self, none, result, :flush)
+
+  @release_until(none, :flush)
+}
 
 // Releases the batches whose deadlines are at or before `cutoff`, or all of them if it's none.
 fn Batcher.release_until(edit self, cutoff: Moment?, reason: Reason) -> List<Batch<K, T>> {
+  claim @released_until(old self, cutoff, result, reason)
+
   var released = List<Batch<K, T>>()
   while @groups.earliest() is some((deadline, key)) {
+    invariant all_have_room(@groups, @limits)
+    invariant every each: K {
+      if @deadline_of(each) is none {
+        identical(items_of(released, each), (old self).waiting(each))
+          and ((old self).deadline_of(each) is none or (old self).is_due(each, cutoff))
+      } else {
+        @is_unchanged(old self, each) and items_of(released, each).size == 0
+      }
+    }
+
+    invariant every batch in released {
+      (old self).would_release(batch, cutoff) and batch.reason == reason
+    }
+
+    decreases @groups.size()
+
     if cutoff is some(time) and deadline > time { break }
-    released.push(@release(key, reason))
+    released.push(release(edit @groups, key, reason))
   }
 
   released
 }
 
-fn Batcher.release(edit self, take key: K, reason: Reason) -> Batch<K, T> {
-  require @groups.get(key) is not none
+fn release<K: Key + Ordered + Copy + Owned, T: Owned>(
+  edit waiting: Groups<K, T>,
+  take key: K,
+  reason: Reason,
+) -> Batch<K, T> {
+  require waiting.get(key) is not none
 
-  group = @groups.remove(key)
+  group = waiting.remove(key)
   Batch { key, items: take group.items, weight: group.weight, reason }
 }
 
@@ -112,4 +165,77 @@ fn Limits.reason_to_close<T: Owned>(self, group: Group<T>, weight: Weight, now: 
 fn Limits.reached_by<T: Owned>(self, group: Group<T>) -> Reason? {
   if group.items.size >= @max_count { return :count }
   if group.weight >= @max_weight { :weight } else { none }
+}
+
+// The claims above are written in terms of these definitions, which are never compiled.
+
+// The items that are waiting under a key, in order.
+pub spec fn Batcher.waiting(self, key: K) -> [T] {
+  if @groups.get(key) is some(group) { group.items } else { [] }
+}
+
+pub spec fn Batcher.weight_of(self, key: K) -> Int { @groups.get(key)?.weight else 0 }
+
+pub spec fn Batcher.deadline_of(self, key: K) -> Moment? { @groups.get(key)?.deadline }
+
+// The items that some batches hold for a key, in the order that they left.
+pub spec fn items_of<K: Key + Owned, T: Owned>(batches: [Batch<K, T>], key: K) -> [T] {
+  batches.flat_map(batch => if batch.key == key { batch.items } else { [] })
+}
+
+// A batch is within the limits, or else it's a single item that's flagged as too heavy.
+pub spec fn Limits.allow<K: Owned, T: Owned>(self, batch: Batch<K, T>) -> Bool {
+  if batch.reason == :oversized {
+    batch.items.size == 1 and batch.weight > @max_weight
+  } else {
+    1 <= batch.items.size <= @max_count and batch.weight <= @max_weight
+  }
+}
+
+pub spec fn Batcher.is_unchanged(self, before: Batcher<K, T>, key: K) -> Bool {
+  identical(@groups.get(key), before.groups.get(key))
+}
+
+// Whether a key has items whose deadline is at or before `cutoff`, or any items if that's none.
+pub spec fn Batcher.is_due(self, key: K, cutoff: Moment?) -> Bool {
+  @deadline_of(key) is some(deadline) and deadline <= (cutoff else deadline)
+}
+
+// Whether a batch is all that's waiting under a key that's due.
+pub spec fn Batcher.would_release(self, batch: Batch<K, T>, cutoff: Moment?) -> Bool {
+  @is_due(batch.key, cutoff)
+    and identical(batch.items, @waiting(batch.key))
+    and batch.weight == @weight_of(batch.key)
+}
+
+// Each key that was due has left in `batches`, and every other key is as it was.
+pub spec fn Batcher.released_until(
+  self,
+  before: Batcher<K, T>,
+  cutoff: Moment?,
+  batches: [Batch<K, T>],
+  reason: Reason,
+) -> Bool {
+  @limits == before.limits
+    and (every batch in batches {
+      before.would_release(batch, cutoff) and batch.reason == reason
+    })
+    and every key: K {
+      if before.is_due(key, cutoff) {
+        identical(items_of(batches, key), before.waiting(key)) and @deadline_of(key) is none
+      } else {
+        items_of(batches, key).size == 0 and @is_unchanged(before, key)
+      }
+    }
+}
+
+spec fn all_have_room<K: Key + Ordered + Copy + Owned, T: Owned>(
+  waiting: Groups<K, T>,
+  limits: Limits,
+) -> Bool {
+  every key: K {
+    if waiting.get(key) is some(group) {
+      1 <= group.items.size < limits.max_count and group.weight < limits.max_weight
+    }
+  }
 }
