@@ -1,0 +1,84 @@
+// Laws about a whole run of calls. This file is only here for its proofs, and the package's users
+// can't import it.
+
+import ./batcher { Batch, Batcher, Limits, Weight, items_of }
+
+// The item carries what `add` was told about it, so the claims can judge a batch by its items, and
+// not by the batcher's own totals and deadlines.
+pub data Item { id: Int, key: Text, weight: Weight, arrived: Moment }
+
+// The times may come in any order.
+pub type Call = add(Item) | poll(Moment) | flush
+
+// Makes any calls on a new batcher, flushes it, and returns every batch that left.
+pub fn run(limits: Limits, calls: [Call]) -> List<Batch<Text, Item>> {
+  // Every item leaves exactly once, under its own key, and in arrival order.
+  claim every key: Text { items_of(result, key) == arrivals(calls, key) }
+  claim every batch in result { keeps_limits(batch, limits) }
+
+  var batcher = Batcher<Text, Item>.new(limits), released = List<Batch<Text, Item>>()
+  for done, call in calls {
+    invariant batcher.limits == limits and is_accurate(batcher)
+    invariant every batch in released { keeps_limits(batch, limits) }
+    invariant every key: Text {
+      items_of(released, key) + batcher.waiting(key) == arrivals(calls[..done], key)
+    }
+
+    released.append(make_call(edit batcher, call))
+  }
+
+  released + make_call(edit batcher, :flush)
+}
+
+fn make_call(edit batcher: Batcher<Text, Item>, call: Call) -> List<Batch<Text, Item>> {
+  proved require is_accurate(batcher)
+  claim batcher.limits == old batcher.limits and is_accurate(batcher)
+  claim every batch in result { keeps_limits(batch, batcher.limits) }
+  claim every key: Text {
+    items_of(result, key) + batcher.waiting(key)
+      == (old batcher).waiting(key) + arrivals([call], key)
+  }
+
+  claim if call is :flush {
+    every key: Text { batcher.waiting(key).size == 0 }
+  }
+
+  // A poll leaves no item waiting that has reached the age limit.
+  claim if call is :poll(now) {
+    every key: Text {
+      every item in batcher.waiting(key) { now - item.arrived < batcher.limits.max_age }
+    }
+  }
+
+  match call {
+    :add(item) => batcher.add(item.key, item, item.weight, item.arrived)
+    :poll(now) => batcher.poll(now)
+    :flush => batcher.flush()
+  }
+}
+
+// The items that some calls add under a key, in order.
+spec fn arrivals(calls: [Call], key: Text) -> [Item] {
+  calls.flat_map(call => if call is :add(item) and item.key == key { [item] } else { [] })
+}
+
+spec fn keeps_limits(batch: Batch<Text, Item>, limits: Limits) -> Bool {
+  weight = batch.items.sum(item => item.weight)
+  1 <= batch.items.size <= limits.max_count
+    and batch.weight == weight
+    and (batch.reason == :oversized) == (weight > limits.max_weight)
+    and (batch.reason != :oversized or batch.items.size == 1)
+}
+
+// Each key's weight is the sum of its items', and its deadline is when the first of them reaches
+// the age limit.
+spec fn is_accurate(batcher: Batcher<Text, Item>) -> Bool {
+  every key: Text {
+    items = batcher.waiting(key)
+    batcher.weight_of(key) == items.sum(item => item.weight)
+      and if batcher.deadline_of(key) is some(deadline) {
+        (every item in items { deadline <= item.arrived + batcher.limits.max_age })
+          and any item in items { deadline == item.arrived + batcher.limits.max_age }
+      }
+  }
+}
