@@ -60,6 +60,19 @@ pub fn Batcher.add(
   claim every other: K { other == key or @is_unchanged(old self, other) }
   claim @limits == old @limits
 
+  // Nothing leaves before it has to.
+  claim every batch in result {
+    match batch.reason {
+      :count => batch.items.size == @limits.max_count
+      :weight => batch.weight == @limits.max_weight
+        or (batch.weight == (old self).weight_of(key)
+          and batch.weight + weight > @limits.max_weight)
+      :age => (old self).would_release(batch, now)
+      :oversized => weight > @limits.max_weight and identical(batch.items, [old item])
+      :flush => false
+    }
+  }
+
   var released = List<Batch<K, T>>()
   if @groups.get(key) is some(group)
       and @limits.reason_to_close(group, weight, now) is some(reason) {
@@ -131,6 +144,13 @@ fn Batcher.release_until(edit self, cutoff: Moment?, reason: Reason) -> List<Bat
 
     invariant every batch in released {
       (old self).would_release(batch, cutoff) and batch.reason == reason
+    }
+
+    invariant (old self).are_in_turn(released)
+    invariant every batch in released {
+      every each: K {
+        @deadline_of(each) is none or (old self).goes_before(batch.key, each)
+      }
     }
 
     decreases @groups.size()
@@ -208,6 +228,17 @@ pub spec fn Batcher.would_release(self, batch: Batch<K, T>, cutoff: Moment?) -> 
     and batch.weight == @weight_of(batch.key)
 }
 
+spec fn Batcher.goes_before(self, key: K, other: K) -> Bool {
+  @deadline_of(key) is some(deadline)
+    and @deadline_of(other) is some(other_deadline)
+    and (deadline, key) < (other_deadline, other)
+}
+
+// The batches are in order of deadline and then of key, so no key has two.
+pub spec fn Batcher.are_in_turn(self, batches: [Batch<K, T>]) -> Bool {
+  every i in 1..batches.size { @goes_before(batches[i - 1].key, batches[i].key) }
+}
+
 // Each key that was due has left in `batches`, and every other key is as it was.
 pub spec fn Batcher.released_until(
   self,
@@ -217,6 +248,7 @@ pub spec fn Batcher.released_until(
   reason: Reason,
 ) -> Bool {
   @limits == before.limits
+    and before.are_in_turn(batches)
     and (every batch in batches {
       before.would_release(batch, cutoff) and batch.reason == reason
     })
