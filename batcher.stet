@@ -5,6 +5,9 @@
 
 pub module
 
+// A panic would lose every item that's waiting.
+must only panic explicitly
+
 import ./groups { Group, Groups }
 
 // An item's weight, in any unit that you like, such as bytes.
@@ -129,6 +132,7 @@ pub fn Batcher.flush(edit self) -> List<Batch<K, T>> {
 // Releases the batches whose deadlines are at or before `cutoff`, or all of them if it's none.
 fn Batcher.release_until(edit self, cutoff: Moment?, reason: Reason) -> List<Batch<K, T>> {
   claim @released_until(old self, cutoff, result, reason)
+  claim terminates
 
   var released = List<Batch<K, T>>()
   while @groups.earliest() is some((deadline, key)) {
@@ -167,7 +171,7 @@ fn release<K: Key + Ordered + Copy + Owned, T: Owned>(
   take key: K,
   reason: Reason,
 ) -> Batch<K, T> {
-  require waiting.get(key) is not none
+  proved require waiting.get(key) is not none
 
   group = waiting.remove(key)
   Batch { key, items: take group.items, weight: group.weight, reason }

@@ -51,6 +51,7 @@ pub fn Groups.earliest(self) -> read Turn<K>? {
 
 // Adds an item to the end of its key's group, which then has to leave by the item's deadline too.
 pub fn Groups.append(edit self, key: K, take item: T, weight: Weight, deadline: Moment) {
+  proved require (@get(key)?.weight else 0) + weight <= Int.max_value()
   claim @get(key) is some(group)
     and if (old self).get(key) is some(before) {
       identical(group.items, before.items + [old item])
@@ -80,7 +81,7 @@ pub fn Groups.append(edit self, key: K, take item: T, weight: Weight, deadline: 
 }
 
 pub fn Groups.remove(edit self, key: K) -> Group<T> {
-  require @get(key) is not none
+  proved require @get(key) is not none
   claim (old self).get(key) is some(before) and identical(result, before)
   claim @get(key) is none and @size() == (old self).size() - 1
   claim every other: K {
