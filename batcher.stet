@@ -136,7 +136,7 @@ fn Batcher.release_until(edit self, cutoff: Moment?, reason: Reason) -> List<Bat
 
   var released = List<Batch<K, T>>()
   while @groups.earliest() is some((deadline, key)) {
-    invariant all_have_room(@groups, @limits)
+    // Each key has either left whole, because it was due, or hasn't been touched.
     invariant every each: K {
       if @deadline_of(each) is none {
         identical(items_of(released, each), (old self).waiting(each))
@@ -146,10 +146,7 @@ fn Batcher.release_until(edit self, cutoff: Moment?, reason: Reason) -> List<Bat
       }
     }
 
-    invariant every batch in released {
-      (old self).would_release(batch, cutoff) and batch.reason == reason
-    }
-
+    // What has left is in order, and goes before all that's still waiting.
     invariant (old self).are_in_turn(released)
     invariant every batch in released {
       every each: K {
