@@ -14,6 +14,4 @@ SPEC.md leaves these open. Each has the answer that the package gives today.
 6. A key with nothing waiting takes no memory.
 
 ## Other rules
-- When one call releases several keys' batches, the earliest deadline goes first, and then the least key.
-- Each time is taken as it's given, even if the clock has run backwards. A batch's deadline is the earliest of its items' times, plus the age limit.
 - A batch that's at both the count and the weight limit gives `count` as its reason. One that's overdue when an item that doesn't fit arrives gives `age`.
