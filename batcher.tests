@@ -170,7 +170,8 @@ test "a key is forgotten however its batch leaves" {
   expect batcher.flush().size == 1 and batcher.key_count() == 0
 }
 
-// A copy of a Map gets a table as large as the original's, so this shows the room that's kept.
+// A copy of a Map gets a table as large as the original's, so this shows the room that it keeps.
+// It can't see the deadline index's, which tests/memory.tests measures.
 fn bytes_to_copy(batcher: Batcher<Text, Int>) -> Int {
   var copies = List<Batcher<Text, Int>>()
   copies.reserve(1)

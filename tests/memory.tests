@@ -1,0 +1,95 @@
+// Measures the heap that a batcher holds, including the spare room in its tables, which no claim
+// can see.
+
+import batcher { Batcher, Limits }
+import runtime
+import sim
+import tasks
+
+fn at(seconds: Int) -> Moment { Moment.from_seconds(seconds) }
+
+fn bytes_left() -> Int {
+  runtime.read(:memory_left) else panic("there's no memory limit")
+}
+
+// Does some work on a new batcher, and returns how many bytes the batcher holds afterward. The
+// limit is only there to make the runtime count them.
+fn bytes_held(keys_left: Int, work: concurrent fn(edit Batcher<Text, Int>)) -> Int {
+  tasks.isolated(limits: tasks.Limits { memory: 1 << 30 }, () => {
+    before = bytes_left()
+    var batcher = Batcher<Text, Int>.new(Limits { max_count: 3, max_weight: 100, max_age: 10s })
+    work(edit batcher)
+    held = before - bytes_left()
+
+    // Using the batcher here also keeps it from being dropped before it's measured.
+    expect batcher.key_count() == keys_left
+    held
+  })
+}
+
+fn add_keys(edit batcher: Batcher<Text, Int>, from: Int, to: Int, weight: Size, now: Moment) {
+  for n in from..to { _ = batcher.add("key {n.zero_pad(5)}", n, weight, now) }
+}
+
+fn bytes_for_keys(count: Int) -> Int {
+  bytes_held(count, (edit batcher) => add_keys(edit batcher, 0, count, 1, at(0)))
+}
+
+// The lower bound shows that the measure works, so that a 0 below means something.
+test "a waiting key takes a few hundred bytes at most" {
+  count = each(1, 100, 5000)
+  items_per_key = each(1, 2)
+  held = bytes_held(count, (edit batcher) => {
+    for _ in 0..items_per_key { add_keys(edit batcher, 0, count, 1, at(0)) }
+  })
+
+  expect 50 * count < held < 400 * count
+}
+
+type Exit = count | weight | oversized | poll | flush
+
+test "an emptied batcher holds no memory at all, however its batches left" {
+  exit = each(Exit.all)
+  count = each(1, 5, 5000)
+  held = bytes_held(0, (edit batcher) => {
+    add_keys(edit batcher, 0, count, 1, at(0))
+    match exit {
+      :count => for _ in 0..2 { add_keys(edit batcher, 0, count, 1, at(0)) }
+      :weight => add_keys(edit batcher, 0, count, 99, at(0))
+      :oversized => add_keys(edit batcher, 0, count, 101, at(0))
+      :poll => _ = batcher.poll(at(10))
+      :flush => _ = batcher.flush()
+    }
+  })
+
+  expect held == 0
+}
+
+test "after a burst, the keys that are left hold no more than four times as many new ones would" {
+  left = each(1, 2, 10, 100, 1000)
+  held = bytes_held(left, (edit batcher) => {
+    add_keys(edit batcher, 0, left, 1, at(5))
+    add_keys(edit batcher, left, 5000, 1, at(0))
+    _ = batcher.poll(at(10))
+  })
+
+  expect held <= bytes_for_keys(4 * left)
+}
+
+test "keys that come and go leave nothing behind, though the batcher is never empty" {
+  held = bytes_held(10, (edit batcher) => {
+    for n in 0..5000 {
+      add_keys(edit batcher, n, n + 1, 1, at(n))
+      _ = batcher.poll(at(n))
+    }
+  })
+
+  expect held <= bytes_for_keys(4 * 10)
+}
+
+// Shrinking the tables at every removal would pass the tests above, and make a flush quadratic.
+test "giving memory back allocates only a little for each key" {
+  var batcher = Batcher<Text, Int>.new(Limits { max_age: 10s })
+  add_keys(edit batcher, 0, 1000, 1, at(0))
+  expect sim.bytes_allocated(() => { _ = batcher.flush() }) < 1000 * 400
+}
