@@ -97,7 +97,11 @@ pub fn Batcher.add(
 }
 
 // Returns the number of keys that have items waiting. Nothing is kept for any other key.
-pub fn Batcher.key_count(self) -> Size { @groups.size() }
+pub fn Batcher.key_count(self) -> Size {
+  claim result == @waiting_keys().size
+
+  @groups.size()
+}
 
 // Returns the earliest time at which `poll` would release something, or none if nothing is waiting.
 // Any call that edits the batcher may change it.
@@ -193,6 +197,14 @@ fn Limits.reached_by<T: Owned>(self, group: Group<T>) -> Reason? {
 // The items that are waiting under a key, in order.
 pub spec fn Batcher.waiting(self, key: K) -> [T] {
   if @groups.get(key) is some(group) { group.items } else { [] }
+}
+
+// The keys that have items waiting, each once.
+pub spec fn Batcher.waiting_keys(self) -> [K] {
+  claim result.all_distinct(key => key)
+  claim every key: K { result.has(key) == (@waiting(key).size > 0) }
+
+  @groups.keys()
 }
 
 pub spec fn Batcher.weight_of(self, key: K) -> Int { @groups.get(key)?.weight else 0 }

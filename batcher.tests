@@ -170,6 +170,19 @@ test "a key is forgotten however its batch leaves" {
   expect batcher.flush().size == 1 and batcher.key_count() == 0
 }
 
+test "the key count follows thousands of keys as they come and go" {
+  var batcher = new_batcher()
+  for n in 0..3000 {
+    for _ in 0..2 { _ = add(edit batcher, "key {n}", 1, at(n)) }
+    expect batcher.key_count() == n + 1
+  }
+
+  for n in 0..3000 {
+    expect batcher.poll(at(n + 10)) == [batch("key {n}", [1, 1], :age)]
+    expect batcher.key_count() == 2999 - n
+  }
+}
+
 // A copy of a Map gets a table as large as the original's, so this shows the room that it keeps.
 // It can't see the deadline index's, which tests/memory.tests measures.
 fn bytes_to_copy(batcher: Batcher<Text, Int>) -> Int {

@@ -34,6 +34,8 @@ pub fn Groups.new() -> Groups<K, T> {
 
 pub fn Groups.size(self) -> Size { @by_key.size }
 
+pub spec fn Groups.keys(self) -> [K] { @by_key.entry_list().map(entry => entry.key) }
+
 pub fn Groups.get(self, key: K) -> read Group<T>? { @by_key.get(key) }
 
 // Returns the earliest deadline and its key. Of keys that tie, it returns the least.

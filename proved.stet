@@ -57,6 +57,16 @@ fn make_call(edit batcher: Batcher<Text, Item>, call: Call) -> List<Batch<Text, 
   }
 }
 
+// However you list the keys that have items waiting, `key_count` is the length of your list.
+pub proof fn key_count_is_exact(batcher: Batcher<Text, Item>, keys: [Text]) {
+  require keys.all_distinct(key => key)
+  require every key: Text { keys.has(key) == (batcher.waiting(key).size > 0) }
+  claim batcher.key_count() == keys.size
+
+  pigeonhole(keys, key => key, batcher.waiting_keys())
+  pigeonhole(batcher.waiting_keys(), key => key, keys)
+}
+
 // The items that some calls add under a key, in order.
 spec fn arrivals(calls: [Call], key: Text) -> [Item] {
   calls.flat_map(call => if call is :add(item) and item.key == key { [item] } else { [] })

@@ -26,6 +26,9 @@ fn run(title: Str, key_count: Size, rounds: Size, limits: Limits, tick: Duration
     }
   }
 
+  keys_waiting = next_expected.count(count => count < rounds)
+  if numbers.key_count() != keys_waiting { panic("the key count is wrong") }
+
   check(numbers.flush(), edit next_expected)
   if next_expected.any(count => count != rounds) { panic("an item never left") }
   Console.print("{title}: {key_count * rounds} items in {(Clock.monotonic() - started).ms()} ms")
