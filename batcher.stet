@@ -63,13 +63,20 @@ pub fn Batcher.add(
   claim every other: K { other == key or @is_unchanged(old self, other) }
   claim @limits == old @limits
 
-  // Nothing leaves before it has to.
+  // The item never joins a batch whose deadline has come. That batch leaves first, without it.
+  claim if (old self).is_due(key, now) {
+    result.first() is some(first) and first.reason == :age and (old self).would_release(first, now)
+  }
+
+  // Nothing leaves before it has to, and a batch that's at both limits gives the count as its
+  // reason.
   claim every batch in result {
     match batch.reason {
       :count => batch.items.size == @limits.max_count
-      :weight => batch.weight == @limits.max_weight
-        or (batch.weight == (old self).weight_of(key)
-          and batch.weight + weight > @limits.max_weight)
+      :weight => batch.items.size < @limits.max_count
+        and (batch.weight == @limits.max_weight
+          or (batch.weight == (old self).weight_of(key)
+            and batch.weight + weight > @limits.max_weight))
       :age => (old self).would_release(batch, now)
       :oversized => weight > @limits.max_weight and identical(batch.items, [old item])
       :flush => false

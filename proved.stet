@@ -78,14 +78,25 @@ spec fn keeps_limits(batch: Batch<Text, Item>, limits: Limits) -> Bool {
     and batch.weight == weight
     and (batch.reason == :oversized) == (weight > limits.max_weight)
     and (batch.reason != :oversized or batch.items.size == 1)
+    and arrived_in_time(batch.items, limits)
 }
 
-// Each key's weight is the sum of its items', and its deadline is when the first of them reaches
-// the age limit.
+// No item arrived after one that's ahead of it had reached the age limit.
+spec fn arrived_in_time(items: [Item], limits: Limits) -> Bool {
+  every later in 0..items.size {
+    every earlier in 0..later {
+      items[later].arrived - items[earlier].arrived < limits.max_age
+    }
+  }
+}
+
+// Each key's weight is the sum of its items', they all arrived in time, and its deadline is when
+// the first of them reaches the age limit.
 spec fn is_accurate(batcher: Batcher<Text, Item>) -> Bool {
   every key: Text {
     items = batcher.waiting(key)
     batcher.weight_of(key) == items.sum(item => item.weight)
+      and arrived_in_time(items, batcher.limits)
       and if batcher.deadline_of(key) is some(deadline) {
         (every item in items { deadline <= item.arrived + batcher.limits.max_age })
           and any item in items { deadline == item.arrived + batcher.limits.max_age }
