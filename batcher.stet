@@ -128,6 +128,7 @@ pub fn Batcher.next_deadline(self) -> Moment? {
 pub fn Batcher.poll(edit self, now: Moment) -> List<Batch<K, T>> {
   claim result.is_empty() == not ((old self).next_deadline() is some(next) and next <= now)
   claim @released_until(old self, now, result, :age)
+  claim @key_count() == (old self).key_count() - result.size
 
   @release_until(now, :age)
 }
@@ -143,6 +144,7 @@ pub fn Batcher.flush(edit self) -> List<Batch<K, T>> {
 // Releases the batches whose deadlines are at or before `cutoff`, or all of them if it's none.
 fn Batcher.release_until(edit self, cutoff: Moment?, reason: Reason) -> List<Batch<K, T>> {
   claim @released_until(old self, cutoff, result, reason)
+  claim @key_count() == (old self).key_count() - result.size
   claim terminates
 
   var released = List<Batch<K, T>>()

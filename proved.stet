@@ -57,6 +57,72 @@ fn make_call(edit batcher: Batcher<Text, Item>, call: Call) -> List<Batch<Text, 
   }
 }
 
+// A caller that adds some items, polls at each deadline that it's given, and never flushes. It
+// sends each batch as it leaves, and `send` only takes those that are on time.
+pub fn run_punctually(limits: Limits, items: [Item]) -> List<Batch<Text, Item>> {
+  // Polling is enough to get every item out, and the batcher doesn't wake its caller forever.
+  claim every key: Text {
+    items_of(result, key) == items.filter(item => item.key == key)
+  }
+
+  claim terminates
+
+  var batcher = Batcher<Text, Item>.new(limits), sent = List<Batch<Text, Item>>()
+  for done, item in items {
+    invariant batcher.limits == limits and is_accurate(batcher)
+    invariant every key: Text {
+      items_of(sent, key) + batcher.waiting(key) == items[..done].filter(each => each.key == key)
+    }
+
+    wake_until(edit batcher, edit sent, item.arrived)
+    send(edit sent, make_call(edit batcher, :add(item)), item.arrived, limits)
+  }
+
+  wake_until(edit batcher, edit sent, none)
+  sent
+}
+
+// Polls at each deadline up to `cutoff`, or until nothing is waiting if that's none.
+fn wake_until(
+  edit batcher: Batcher<Text, Item>,
+  edit sent: List<Batch<Text, Item>>,
+  cutoff: Moment?,
+) {
+  proved require is_accurate(batcher)
+  claim batcher.limits == old batcher.limits and is_accurate(batcher)
+  claim every key: Text { not batcher.is_due(key, cutoff) }
+  claim every key: Text {
+    items_of(sent, key) + batcher.waiting(key)
+      == items_of(old sent, key) + (old batcher).waiting(key)
+  }
+
+  while batcher.next_deadline() is some(deadline) and deadline <= (cutoff else deadline) {
+    invariant batcher.limits == old batcher.limits and is_accurate(batcher)
+    invariant every key: Text {
+      items_of(sent, key) + batcher.waiting(key)
+        == items_of(old sent, key) + (old batcher).waiting(key)
+    }
+
+    decreases batcher.key_count()
+
+    send(edit sent, make_call(edit batcher, :poll(deadline)), deadline, batcher.limits)
+  }
+}
+
+fn send(
+  edit sent: List<Batch<Text, Item>>,
+  take batches: List<Batch<Text, Item>>,
+  now: Moment,
+  limits: Limits,
+) {
+  // No item has waited longer than the age limit.
+  proved require every batch in batches {
+    every item in batch.items { now - item.arrived <= limits.max_age }
+  }
+
+  sent.append(batches)
+}
+
 // However you list the keys that have items waiting, `key_count` is the length of your list.
 pub proof fn key_count_is_exact(batcher: Batcher<Text, Item>, keys: [Text]) {
   require keys.all_distinct(key => key)
