@@ -1,6 +1,7 @@
 // Laws about a whole run of calls. This file is only here for its proofs, and the package's users
 // can't import it.
 
+import sorted
 import ./batcher { Batch, Batcher, Limits, Weight, items_of }
 
 // The item carries what `add` was told about it, so the claims can judge a batch by its items, and
@@ -15,6 +16,11 @@ pub fn run(limits: Limits, calls: [Call]) -> List<Batch<Text, Item>> {
   // Every item leaves exactly once, under its own key, and in arrival order.
   claim every key: Text { items_of(result, key) == arrivals(calls, key) }
   claim every batch in result { keeps_limits(batch, limits) }
+
+  // The other claims only cover calls that return, so these say that every call does. The one panic
+  // that's let off is the deadline index's own, at 2^48 keys.
+  claim terminates
+  claim never panics except [sorted.SortedMap.count_one_more]
 
   var batcher = Batcher<Text, Item>.new(limits), released = List<Batch<Text, Item>>()
   for done, call in calls {
@@ -66,6 +72,7 @@ pub fn run_punctually(limits: Limits, items: [Item]) -> List<Batch<Text, Item>> 
   }
 
   claim terminates
+  claim never panics except [sorted.SortedMap.count_one_more]
 
   var batcher = Batcher<Text, Item>.new(limits), sent = List<Batch<Text, Item>>()
   for done, item in items {
