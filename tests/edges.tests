@@ -1,0 +1,49 @@
+// The edges of what a user can pass in, as README.md describes them.
+
+import batcher { Age, Batch, Batcher, Limit, Limits, Weight }
+import sim
+import tasks
+
+test "a limit that's left out is no limit" {
+  limits = Limits { max_age: 1s }
+  expect limits.max_count == Int.max_value() and limits.max_weight == Int.max_value()
+}
+
+test "weights and the age limit start at 0, and the other limits at 1" {
+  expect Weight.of(-1) is none and Weight.of(0) == 0
+  expect Age.of(-1us) is none and Age.of(0s) == 0s
+  expect Limit.of(0) is none and Limit.of(1) == 1
+}
+
+fn add_one(max_count: Int, max_weight: Int, max_age: Duration, weight: Int) -> Size {
+  tasks.isolated(() => {
+    var numbers = Batcher<Int, Int>.new(Limits { max_count, max_weight, max_age })
+    numbers.add(0, 0, weight, Moment.epoch()).size
+  })
+}
+
+test "a number that's out of range panics at the call" {
+  sim.allow_panics(4)
+  expect add_one(1, 1, 0s, 0) == 1
+  expect add_one(0, 1, 0s, 0) fails tasks.StopReport { reason: :panic, .. }
+  expect add_one(1, 0, 0s, 0) fails tasks.StopReport { reason: :panic, .. }
+  expect add_one(1, 1, -1us, 0) fails tasks.StopReport { reason: :panic, .. }
+  expect add_one(1, 1, 0s, -1) fails tasks.StopReport { reason: :panic, .. }
+}
+
+test "a deadline that would be past the last Moment is that Moment" {
+  last = Moment.epoch() + Duration.from_seconds(Int.max_value())
+  var numbers = Batcher<Int, Int>.new(Limits { max_age: 10s })
+  expect numbers.add(7, 1, 0, last - 1s) == [] and numbers.next_deadline() == last
+  expect numbers.poll(last - 1us) == []
+  expect numbers.poll(last) == [Batch { key: 7, items: [1], weight: 0, reason: :age }]
+}
+
+test "tuples can be keys, and break a tie by their parts in order" {
+  var numbers = Batcher<(Text, Int), Int>.new(Limits { max_age: 1s })
+  for item, (name, port) in [("b", 1), ("a", 10), ("a", 9), ("b", 1)] {
+    expect numbers.add((name, port), item, 0, Moment.epoch()) == []
+  }
+
+  expect numbers.flush().map(batch => batch.items) == [[2], [1], [0, 3]]
+}
