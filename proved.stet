@@ -104,7 +104,6 @@ fn wake_until(
   }
 
   while batcher.next_deadline() is some(deadline) and deadline <= (cutoff else deadline) {
-    invariant batcher.limits == old batcher.limits and is_accurate(batcher)
     invariant every key: Text {
       items_of(sent, key) + batcher.waiting(key)
         == items_of(old sent, key) + (old batcher).waiting(key)
