@@ -121,6 +121,9 @@ pub fn Batcher.next_deadline(self) -> Moment? {
     if @deadline_of(key) is some(deadline) { result is some(next) and next <= deadline }
   }
 
+  claim terminates
+  claim never panics
+
   @groups.earliest()?.0
 }
 
