@@ -69,15 +69,16 @@ pub fn Batcher.add(
   }
 
   // Nothing leaves before it has to, and a batch that's at both limits gives the count as its
-  // reason.
-  claim every batch in result {
+  // reason. Only the first batch can be one that the item couldn't join, and it leaves whole.
+  claim every index, batch in result {
     match batch.reason {
       :count => batch.items.size == @limits.max_count
       :weight => batch.items.size < @limits.max_count
         and (batch.weight == @limits.max_weight
-          or (batch.weight == (old self).weight_of(key)
+          or (index == 0
+            and (old self).would_release(batch, none)
             and batch.weight + weight > @limits.max_weight))
-      :age => (old self).would_release(batch, now)
+      :age => index == 0 and (old self).would_release(batch, now)
       :oversized => weight > @limits.max_weight and identical(batch.items, [old item])
       :flush => false
     }

@@ -49,6 +49,13 @@ fn make_call(edit batcher: Batcher<Text, Item>, call: Call) -> List<Batch<Text, 
     every key: Text { batcher.waiting(key).size == 0 }
   }
 
+  // A new item is never sent off in a batch that still has room, whatever reason the batch gives.
+  claim if call is :add(item) and batcher.waiting(item.key).size == 0 {
+    result.last() is some(last)
+      and (last.items.size == batcher.limits.max_count
+        or last.items.sum(each => each.weight) >= batcher.limits.max_weight)
+  }
+
   // A poll leaves no item waiting that has reached the age limit.
   claim if call is :poll(now) {
     every key: Text {
