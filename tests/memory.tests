@@ -1,7 +1,7 @@
 // Measures the heap that a batcher holds, including the spare room in its tables, which no claim
 // can see.
 
-import batcher { Batcher, Limits }
+import batcher { Batcher, Limit, Limits }
 import runtime
 import sim
 import tasks
@@ -13,11 +13,15 @@ fn bytes_left() -> Int {
 }
 
 // Does some work on a new batcher, and returns how many bytes the batcher holds afterward. The
-// limit is only there to make the runtime count them.
-fn bytes_held(keys_left: Int, work: concurrent fn(edit Batcher<Text, Int>)) -> Int {
+// memory limit is only there to make the runtime count them.
+fn bytes_held(
+  keys_left: Int,
+  work: concurrent fn(edit Batcher<Text, Int>),
+  max_count: Limit = 3,
+) -> Int {
   tasks.isolated(limits: tasks.Limits { memory: 1 << 30 }, () => {
     before = bytes_left()
-    var batcher = Batcher<Text, Int>.new(Limits { max_count: 3, max_weight: 100, max_age: 10s })
+    var batcher = Batcher<Text, Int>.new(Limits { max_count, max_weight: 100, max_age: 10s })
     work(edit batcher)
     held = before - bytes_left()
 
@@ -44,6 +48,30 @@ test "a waiting key takes a few hundred bytes at most" {
   })
 
   expect 50 * count < held < 400 * count
+}
+
+fn add_items(edit batcher: Batcher<Text, Int>, count: Int) {
+  for n in 0..count { _ = batcher.add("key", n, 0, at(0)) }
+}
+
+// An item takes 8 bytes here, and a list that grows may have as much again to spare.
+test "a key's memory follows the items that are waiting, and not the limit or an earlier batch" {
+  count = each(1, 3, 10, 100, 1000, 9999)
+  full_batches = each(0, 1)
+  held = bytes_held(
+    1,
+    (edit batcher) => add_items(edit batcher, full_batches * 10_000 + count),
+    max_count: 10_000,
+  )
+
+  expect 8 * count < held < 400 + 2 * 8 * count
+}
+
+// Moving a batch's items at every add would make filling it quadratic.
+test "filling a batch allocates only a little for each item" {
+  count = each(100, 10_000)
+  var batcher = Batcher<Text, Int>.new(Limits { max_age: 10s })
+  expect sim.bytes_allocated(() => add_items(edit batcher, count)) < 100 * count
 }
 
 type Exit = count | weight | oversized | poll | flush
