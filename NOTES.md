@@ -1,20 +1,29 @@
 # Notes
 
 ## Open questions
-SPEC.md leaves these open. Each has the answer that the package gives today.
-- **Can an item join a batch whose deadline has passed, if nobody has polled yet?** No. `add` releases that batch first, and the item starts a new one. It leaves other keys' overdue batches to `poll`. So with an age limit of 0, every item leaves alone, even if several come with the same time.
-- **Does a batch that's exactly at a limit leave at once?** Yes, for weight as well as for count, though an item that weighs nothing would still have fitted.
-- **Should a batcher that holds items be safe from being dropped or copied?** It isn't. Dropping it loses them, and flushing both it and a copy releases them twice. As a `unique type` that `must finish`, neither would compile, but every caller would have to finish it on every path.
-- **Should there be a limit on the number of keys?** There's none, and each waiting key takes about 200 bytes. With one, `add` would have to refuse an item or release another key's batch early.
-- **Should a batch leave when the clock jumps back?** It keeps its deadline. So an item that came with a time a year ahead waits a year, unless its key gets another item or there's a flush. A poll could release such a batch instead, but times that are slightly out of order would then make batches smaller.
+None.
 
 ## What must always hold
-1. Once I've flushed, every item that I added has left in exactly one batch, under its own key.
+These hold with budgets and single-key flushes too.
+1. Once I've flushed everything, every item that I added has left in exactly one batch, under its own key.
 2. A key's items leave in the order that I added them.
-3. No batch is empty, or over the count or weight limit. The one exception is an item that's too heavy by itself, which leaves alone and flagged, after those waiting ahead of it.
+3. No batch is empty, or over the count or weight limit. The one exception is an item that's over the weight limit by itself, which leaves alone and flagged, after those waiting ahead of it.
 4. Polling before the reported deadline releases nothing. Polling at or after it releases everything that's due, and nothing else.
 5. If I poll at each deadline, no item waits longer than the age limit.
 6. A key with nothing waiting takes no memory.
+7. After every call, what's waiting is within each budget that I set.
+8. The amounts reported are those of the items that I added and haven't got back. A total weight that's past the largest whole number is reported as too large, and never as a wrong number.
+9. A batch leaves for a budget only if keeping it would break that budget, once the add has done all else. For the weight budget, which is judged first, it's the heaviest batch, then the earliest deadline, then the least key. For the key budget it's the earliest deadline, then the least key.
 
 ## Other rules
 - A batch that's at both the count and the weight limit gives `count` as its reason. One that's overdue when an item that doesn't fit arrives gives `age`.
+- An item never joins an overdue batch, even with an age limit of 0. With that limit, items that come with the same time each leave alone.
+- A batch that's exactly at its count or weight limit leaves at once, though an item that weighs nothing would still have fitted the weight limit.
+- A batcher is an ordinary value that can be copied or dropped. README.md has to warn of both.
+- The key budget is the only limit on keys.
+- A batch keeps its deadline when the clock jumps back. So an item that came with a time a year ahead isn't due for a year, unless an item with an earlier time joins it.
+- Each budget starts at 1, and one that's left out is no bound at all. Being exactly at a budget is fine.
+- A batch that leaves for a budget may be any key's. It leaves whole, comes last among those that the add returns, and names the budget as its reason, even if it was overdue.
+- An item that's heavier than the weight budget isn't oversized for that.
+- Flushing one key releases its batch, if it has one, with the reason `flush`, and leaves the other keys alone.
+- Adding, asking and flushing one key don't slow down in proportion to the number of keys.
