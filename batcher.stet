@@ -13,6 +13,9 @@ import ./groups { Group, Groups }
 // An item's weight, in any unit that you like, such as bytes.
 pub type Weight = groups.Weight
 
+// The weight of all that's waiting, which may be past the largest Int.
+pub type TotalWeight = exactly(Weight) | too_large
+
 pub type Limit = Int where it >= 1
 pub type Age = Duration where it >= 0s
 
@@ -110,6 +113,20 @@ pub fn Batcher.key_count(self) -> Size {
 
   @groups.size()
 }
+
+// Returns the number of items that are waiting, under all keys.
+pub fn Batcher.item_count(self) -> Size { @groups.item_count }
+
+// Returns the weight of the items that are waiting, under all keys.
+pub fn Batcher.total_weight(self) -> TotalWeight {
+  if @groups.weight > Int.max_value() { :too_large } else { :exactly(Int(@groups.weight)) }
+}
+
+// Returns the number of items that are waiting under a key.
+pub fn Batcher.item_count_of(self, key: K) -> Size { @groups.get(key)?.items.size else 0 }
+
+// Returns the weight of the items that are waiting under a key, which is 0 if there are none.
+pub fn Batcher.weight_of(self, key: K) -> Weight { @groups.get(key)?.weight else 0 }
 
 // Returns the earliest time at which `poll` would release something, or none if nothing is waiting.
 // Any call that edits the batcher may change it.
@@ -219,8 +236,6 @@ pub spec fn Batcher.waiting_keys(self) -> [K] {
 
   @groups.keys()
 }
-
-pub spec fn Batcher.weight_of(self, key: K) -> Int { @groups.get(key)?.weight else 0 }
 
 pub spec fn Batcher.deadline_of(self, key: K) -> Moment? { @groups.get(key)?.deadline }
 

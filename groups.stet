@@ -1,5 +1,5 @@
-// The items that are waiting, grouped by key, with an index of the groups by deadline. This module
-// keeps the two in step, and knows nothing about limits.
+// The items that are waiting, grouped by key, with their totals and an index of the groups by
+// deadline. This module keeps them in step, and knows nothing about limits.
 
 import sorted { SortedMap }
 
@@ -15,6 +15,8 @@ pub type Groups<K: Key + Ordered + Copy + Owned, T: Owned> {
   by_key: Map<K, Group<T>>,
   by_deadline: SortedMap<Turn<K>, ()>,
   peak_size: Size,  // The most keys that by_key has held since it last gave memory back.
+  pub readonly item_count: Size = 0,
+  pub readonly weight: i128 = 0,  // Each group's weight fits in an Int, but their total may not.
 }
   // The index has each group's turn, and nothing else.
   claim @by_deadline.is_valid()
@@ -67,6 +69,8 @@ pub fn Groups.append(edit self, key: K, take item: T, weight: Weight, deadline: 
     other == key or identical(@get(other), (old self).get(other))
   }
 
+  @item_count += 1
+  @weight += weight
   if edit @by_key.get(key) is some(group) {
     group.items.push(item)
     group.weight += weight
@@ -91,6 +95,8 @@ pub fn Groups.remove(edit self, key: K) -> Group<T> {
   }
 
   group = @by_key.swap_remove(key) else never
+  @item_count -= group.items.size
+  @weight -= group.weight
   _ = @by_deadline.remove((group.deadline, key))
 
   // A Map keeps the room that its removed keys had. Giving that back only when three quarters of

@@ -10,11 +10,15 @@ type Positive = Int where 1 <= it <= 8
 data Route { host: Int where 0 <= it <= 1, is_urgent: Bool }
 Route is Ordered
 
+const routes = List.filled_by(4, n => Route { host: n / 2, is_urgent: n % 2 == 1 })
+
 data Item { id: Int, route: Route, weight: Int, arrived: Moment }
 
 type Model { limits: Limits, waiting: List<Item> = [] }
 
 fn Model.items_of(self, route: Route) -> List<Item> { @waiting.filter(item => item.route == route) }
+
+fn Model.weight_of(self, route: Route) -> Int { @items_of(route).sum(item => item.weight) }
 
 fn Model.deadline_of(self, route: Route) -> Moment? {
   @items_of(route).map(item => item.arrived + @limits.max_age).min()
@@ -86,6 +90,13 @@ fn compare(limits: Limits, steps: [Step]) {
     expect actual == expected
     expect real.next_deadline() == model.waiting.map(item => item.arrived + limits.max_age).min()
     expect real.key_count() == Set.of(model.waiting.map(item => item.route)).size
+    expect real.item_count() == model.waiting.size
+    expect real.total_weight() == :exactly(model.waiting.sum(item => item.weight))
+    for route in routes {
+      expect real.item_count_of(route) == model.items_of(route).size
+      expect real.weight_of(route) == model.weight_of(route)
+    }
+
     released += actual
   }
 

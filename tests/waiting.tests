@@ -1,0 +1,51 @@
+// Seeing and bounding what's waiting across all keys.
+
+import batcher { Batch, Batcher, Limits, Reason, Weight }
+
+const huge = 1 << 62  // Two of these are one more than the largest Int.
+
+fn at(second: Int) -> Moment { Moment.from_seconds(second) }
+
+// An item's key is its first letter.
+fn add(
+  edit batcher: Batcher<Text, Text>,
+  item: Str,
+  weight: Weight,
+  second: Int,
+) -> List<Batch<Text, Text>> {
+  batcher.add(item.first_bytes(1), item, weight, at(second))
+}
+
+// Adds items, each with its weight and its second, and expects nothing to leave.
+fn fill(edit batcher: Batcher<Text, Text>, items: [(Str, Weight, Int)]) {
+  for (item, weight, second) in items { expect add(edit batcher, item, weight, second) == [] }
+}
+
+fn batch(items: List<Text>, weight: Weight, reason: Reason) -> Batch<Text, Text> {
+  Batch { key: items[0].first_bytes(1), items, weight, reason }
+}
+
+test "the amounts are those of the waiting items, in all and under each key" {
+  var batcher = Batcher<Text, Text>.new(Limits { max_weight: 20, max_age: 60s })
+  expect batcher.item_count() == 0 and batcher.total_weight() == :exactly(0)
+
+  fill(edit batcher, [("a1", 2, 0), ("b1", 5, 1), ("a2", 0, 2)])
+  expect batcher.item_count() == 3 and batcher.total_weight() == :exactly(7)
+  expect batcher.item_count_of("a") == 2 and batcher.weight_of("a") == 2
+  expect batcher.item_count_of("c") == 0 and batcher.weight_of("c") == 0
+
+  expect add(edit batcher, "a3", 21, 3).size == 2
+  expect batcher.item_count() == 1 and batcher.total_weight() == :exactly(5)
+  expect batcher.item_count_of("a") == 0 and batcher.weight_of("a") == 0
+}
+
+test "the total weight is exact up to the largest Int, and too large from one more" {
+  var batcher = Batcher<Text, Text>.new(Limits { max_age: 60s })
+  fill(edit batcher, [("a1", huge, 0), ("b1", huge - 1, 1)])
+  expect batcher.total_weight() == :exactly(Int.max_value())
+
+  fill(edit batcher, [("c1", 1, 2)])
+  expect batcher.total_weight() == :too_large and batcher.weight_of("a") == huge
+  expect batcher.poll(at(60)) == [batch(["a1"], huge, :age)]
+  expect batcher.total_weight() == :exactly(huge)
+}
