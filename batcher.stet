@@ -162,6 +162,12 @@ pub fn Batcher.flush(edit self) -> List<Batch<K, T>> {
   @release_until(none, :flush)
 }
 
+// Releases one key's batch, or nothing if it has none, and leaves the other keys as they are.
+pub fn Batcher.flush_key(edit self, key: K) -> List<Batch<K, T>> {
+  if @groups.get(key) is none { return [] }
+  [release(edit @groups, key, :flush)]
+}
+
 // Releases the batches whose deadlines are at or before `cutoff`, or all of them if it's none.
 fn Batcher.release_until(edit self, cutoff: Moment?, reason: Reason) -> List<Batch<K, T>> {
   claim @released_until(old self, cutoff, result, reason)

@@ -74,7 +74,7 @@ test "filling a batch allocates only a little for each item" {
   expect sim.bytes_allocated(() => add_items(edit batcher, count)) < 100 * count
 }
 
-type Exit = count | weight | oversized | poll | flush
+type Exit = count | weight | oversized | poll | flush | flush_key
 
 test "an emptied batcher holds no memory at all, however its batches left" {
   exit = each(Exit.all)
@@ -87,6 +87,7 @@ test "an emptied batcher holds no memory at all, however its batches left" {
       :oversized => add_keys(edit batcher, 0, count, 101, at(0))
       :poll => _ = batcher.poll(at(10))
       :flush => _ = batcher.flush()
+      :flush_key => for n in 0..count { _ = batcher.flush_key("key {n.zero_pad(5)}") }
     }
   })
 

@@ -58,7 +58,14 @@ fn Model.release_due(edit self, now: Moment, reason: Reason) -> List<Batch<Route
   released
 }
 
-type Step = add(Route, Small) | wait(Small) | turn_clock_back(Small) | poll | wake | flush
+type Step =
+  | add(Route, Small)
+  | wait(Small)
+  | turn_clock_back(Small)
+  | poll
+  | wake
+  | flush
+  | flush_key(Route)
 
 fn compare(limits: Limits, steps: [Step]) {
   var real = Batcher<Route, Item>.new(limits), model = Model { limits }, now = Moment.epoch()
@@ -85,6 +92,7 @@ fn compare(limits: Limits, steps: [Step]) {
         (real.poll(now), model.release_due(now, :age))
       }
       :flush => (real.flush(), model.release_due(now + 9999h, :flush))
+      :flush_key(route) => (real.flush_key(route), model.release(route, :flush))
     }
 
     expect actual == expected
@@ -113,10 +121,11 @@ test "it agrees with the model" (count: Positive, weight: Positive, age: Small, 
 test "it agrees with the model over a long run" (seed: u64) {
   var rng = random.new(seed), steps = List<Step>()
   for _ in 0..300 {
-    steps.push(match rng.below(12) {
+    steps.push(match rng.below(13) {
       0 => :wait(rng.below(4))
       1 => :turn_clock_back(rng.below(3))
       2 => if rng.below(4) == 0 { :wake } else { :poll }
+      3 => :flush_key(routes[rng.below(4)])
       else => :add(
         Route { host: rng.below(2), is_urgent: rng.below(2) == 0 },
         rng.below(1 + rng.below(13)),

@@ -49,3 +49,29 @@ test "the total weight is exact up to the largest Int, and too large from one mo
   expect batcher.poll(at(60)) == [batch(["a1"], huge, :age)]
   expect batcher.total_weight() == :exactly(huge)
 }
+
+test "flushing one key releases its batch alone, and only once" {
+  var batcher = Batcher<Text, Text>.new(Limits { max_age: 60s })
+  fill(edit batcher, [("a1", 2, 0), ("b1", 3, 1), ("a2", 4, 2)])
+  expect batcher.flush_key("a") == [batch(["a1", "a2"], 6, :flush)]
+  expect batcher.key_count() == 1 and batcher.next_deadline() == at(61)
+  expect batcher.flush_key("a") == []
+
+  fill(edit batcher, [("c1", 1, 3)])
+  expect batcher.flush() == [batch(["b1"], 3, :flush), batch(["c1"], 1, :flush)]
+  expect batcher.item_count() == 0 and batcher.total_weight() == :exactly(0)
+  expect batcher.key_count() == 0 and batcher.next_deadline() is none
+}
+
+test "with no budget, the total weight can grow past 64 bits, and is exact again once it fits" {
+  var batcher = Batcher<Text, Text>.new(Limits { max_age: 60s })
+  for second, item in ["a1", "b1", "c1", "d1", "e1"] { fill(edit batcher, [(item, huge, second)]) }
+  expect batcher.item_count() == 5 and batcher.total_weight() == :too_large
+
+  expect batcher.poll(at(62))
+    == [batch(["a1"], huge, :age), batch(["b1"], huge, :age), batch(["c1"], huge, :age)]
+  expect batcher.total_weight() == :too_large
+
+  expect batcher.flush_key("d") == [batch(["d1"], huge, :flush)]
+  expect batcher.total_weight() == :exactly(huge)
+}
