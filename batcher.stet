@@ -27,33 +27,42 @@ pub data Limits {
   max_age: Age,
 }
 
+// Bounds on what's waiting across all keys. One that's left out is no bound at all. To keep within
+// them, `add` may release the batch of any key.
+pub data Budgets {
+  keys: Limit? = none,  // The number of keys that have items waiting.
+}
+
 // Why a batch left.
 pub type Reason =
-  | count      // It reached the count limit.
-  | weight     // It reached the weight limit, or the next item would have taken it over.
-  | age        // Its deadline had come.
-  | flush      // The caller asked for it.
-  | oversized  // It's a single item that's over the weight limit by itself.
+  | count       // It reached the count limit.
+  | weight      // It reached the weight limit, or the next item would have taken it over.
+  | age         // Its deadline had come.
+  | flush       // The caller asked for it.
+  | oversized   // It's a single item that's over the weight limit by itself.
+  | key_budget  // Too many keys were waiting, and it had the earliest deadline.
 
 // Some items of one key, in arrival order, with their total weight.
 pub data Batch<K: Owned, T: Owned> { key: K, items: List<T>, weight: Weight, reason: Reason }
 
 pub type Batcher<K: Key + Ordered + Copy + Owned, T: Owned> {
   pub readonly limits: Limits,
+  pub readonly budgets: Budgets,
   groups: Groups<K, T>,
 }
   // No group is empty, and none waits after it has reached a limit.
   claim all_have_room(@groups, @limits)
 
-pub fn Batcher.new(limits: Limits) -> Batcher<K, T> {
+pub fn Batcher.new(limits: Limits, budgets: Budgets = Budgets {}) -> Batcher<K, T> {
   claim result.limits == limits
   claim every key: K { result.waiting(key).size == 0 }
 
-  Batcher { limits, groups: Groups.new() }
+  Batcher { limits, budgets, groups: Groups.new() }
 }
 
-// Adds an item, and returns the batches of its key that have to leave now, in order. There are at
-// most two: one that the item couldn't join, and one that ends with the item.
+// Adds an item, and returns the batches that have to leave now, in order. There are at most two:
+// one that the item couldn't join, and then one that either ends with the item or leaves for a
+// budget. With a budget, that may be ANOTHER KEY'S batch, so send each one by its own `key`.
 pub fn Batcher.add(
   edit self,
   key: K,
@@ -62,9 +71,26 @@ pub fn Batcher.add(
   now: Moment,
 ) -> List<Batch<K, T>> {
   claim identical(items_of(result, key) + @waiting(key), (old self).waiting(key) + [old item])
-  claim result.size <= 2 and every batch in result { batch.key == key and @limits.allow(batch) }
-  claim every other: K { other == key or @is_unchanged(old self, other) }
-  claim @limits == old @limits
+  claim result.size <= 2 and every batch in result { @limits.allow(batch) }
+  claim @limits == old @limits and @budgets == old @budgets
+
+  // Another key is touched only for a budget, and then its batch leaves whole, and last.
+  claim every index, batch in result {
+    if is_budget(batch.reason) {
+      index == result.size - 1 and @deadline_of(batch.key) is none
+    } else {
+      batch.key == key
+    }
+  }
+
+  claim every other: K {
+    other == key
+      or if result.last() is some(last) and last.key == other {
+        (old self).would_release(last, none)
+      } else {
+        @is_unchanged(old self, other)
+      }
+  }
 
   // The item never joins a batch whose deadline has come. That batch leaves first, without it.
   claim if (old self).is_due(key, now) {
@@ -83,6 +109,7 @@ pub fn Batcher.add(
             and batch.weight + weight > @limits.max_weight))
       :age => index == 0 and (old self).would_release(batch, now)
       :oversized => weight > @limits.max_weight and identical(batch.items, [old item])
+      :key_budget => @budgets.keys is some(budget) and @key_count() + 1 > budget
       :flush => false
     }
   }
@@ -102,6 +129,11 @@ pub fn Batcher.add(
   @groups.append(key, item, weight, now + @limits.max_age)
   if @groups.get(key) is some(group) and @limits.reached_by(group) is some(reason) {
     released.push(release(edit @groups, key, reason))
+  }
+
+  // One batch is always enough, since an add brings at most one new key.
+  if @budgets.batch_to_release(@groups) is some((chosen, reason)) {
+    released.push(release(edit @groups, chosen, reason))
   }
 
   released
@@ -228,6 +260,18 @@ fn Limits.reached_by<T: Owned>(self, group: Group<T>) -> Reason? {
   if group.weight >= @max_weight { :weight } else { none }
 }
 
+// Says which key's batch has to leave and why, if what's waiting is over a budget.
+fn Budgets.batch_to_release<K: Key + Ordered + Copy + Owned, T: Owned>(
+  self,
+  waiting: Groups<K, T>,
+) -> (K, Reason)? {
+  if @keys is some(budget) and waiting.size() > budget {
+    return ((waiting.earliest() else never).1, :key_budget)
+  }
+
+  none
+}
+
 // The claims above are written in terms of these definitions, which are never compiled.
 
 // The items that are waiting under a key, in order.
@@ -249,6 +293,8 @@ pub spec fn Batcher.deadline_of(self, key: K) -> Moment? { @groups.get(key)?.dea
 pub spec fn items_of<K: Key + Owned, T: Owned>(batches: [Batch<K, T>], key: K) -> [T] {
   batches.flat_map(batch => if batch.key == key { batch.items } else { [] })
 }
+
+pub spec fn is_budget(reason: Reason) -> Bool { reason is :key_budget }
 
 // A batch is within the limits, or else it's a single item that's flagged as too heavy.
 pub spec fn Limits.allow<K: Owned, T: Owned>(self, batch: Batch<K, T>) -> Bool {

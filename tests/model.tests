@@ -1,6 +1,6 @@
 // Compares the package, as a user sees it, with a slow model that keeps one list of arrivals.
 
-import batcher { Batch, Batcher, Limits, Reason }
+import batcher { Batch, Batcher, Budgets, Limits, Reason }
 import random
 
 // The numbers are small so that keys collide, deadlines tie and limits are met exactly.
@@ -14,7 +14,7 @@ const routes = List.filled_by(4, n => Route { host: n / 2, is_urgent: n % 2 == 1
 
 data Item { id: Int, route: Route, weight: Int, arrived: Moment }
 
-type Model { limits: Limits, waiting: List<Item> = [] }
+type Model { limits: Limits, budgets: Budgets, waiting: List<Item> = [] }
 
 fn Model.items_of(self, route: Route) -> List<Item> { @waiting.filter(item => item.route == route) }
 
@@ -22,6 +22,12 @@ fn Model.weight_of(self, route: Route) -> Int { @items_of(route).sum(item => ite
 
 fn Model.deadline_of(self, route: Route) -> Moment? {
   @items_of(route).map(item => item.arrived + @limits.max_age).min()
+}
+
+fn Model.waiting_routes(self) -> List<Route> { Set.of(@waiting.map(item => item.route)).keys() }
+
+fn Model.turn_of(self, route: Route) -> (Moment, Route) {
+  (@deadline_of(route) else panic("nothing is waiting"), route)
 }
 
 fn Model.release(edit self, route: Route, reason: Reason) -> List<Batch<Route, Item>> {
@@ -46,6 +52,10 @@ fn Model.add(edit self, item: Item) -> List<Batch<Route, Item>> {
     released += @release(route, :weight)
   }
 
+  if @budgets.keys is some(budget) and @waiting_routes().size > budget {
+    released += @release(@waiting_routes().sorted_by(each => @turn_of(each))[0], :key_budget)
+  }
+
   released
 }
 
@@ -67,8 +77,9 @@ type Step =
   | flush
   | flush_key(Route)
 
-fn compare(limits: Limits, steps: [Step]) {
-  var real = Batcher<Route, Item>.new(limits), model = Model { limits }, now = Moment.epoch()
+fn compare(limits: Limits, budgets: Budgets, steps: [Step]) {
+  var real = Batcher<Route, Item>.new(limits, budgets), model = Model { limits, budgets }
+  var now = Moment.epoch()
   var added = List<Item>(), released = List<Batch<Route, Item>>()
   for id, step in steps + [Step.flush] {
     (actual, expected) = match step {
@@ -105,6 +116,7 @@ fn compare(limits: Limits, steps: [Step]) {
       expect real.weight_of(route) == model.weight_of(route)
     }
 
+    if budgets.keys is some(budget) { expect real.key_count() <= budget }
     released += actual
   }
 
@@ -114,7 +126,13 @@ fn compare(limits: Limits, steps: [Step]) {
 }
 
 test "it agrees with the model" (count: Positive, weight: Positive, age: Small, steps: List<Step>) {
-  compare(Limits { max_count: count, max_weight: weight, max_age: age * 1s }, steps)
+  compare(Limits { max_count: count, max_weight: weight, max_age: age * 1s }, Budgets {}, steps)
+}
+
+type FewKeys = Int where 1 <= it <= 3
+
+test "it agrees with the model under budgets" (keys: FewKeys?, age: Small, steps: List<Step>) {
+  compare(Limits { max_age: age * 1s }, Budgets { keys }, steps)
 }
 
 // Generated runs are short and flush often, so they seldom fill a batch.
@@ -133,14 +151,14 @@ test "it agrees with the model over a long run" (seed: u64) {
     })
   }
 
-  compare(
-    Limits {
-      max_count: 1 + rng.below(6),
-      max_weight: 1 + rng.below(16),
-      max_age: rng.below(6) * 1s,
-    },
-    steps,
-  )
+  limits = Limits {
+    max_count: 1 + rng.below(6),
+    max_weight: 1 + rng.below(16),
+    max_age: rng.below(6) * 1s,
+  }
+
+  keys = 1 + rng.below(3)
+  for budgets in [Budgets {}, Budgets { keys }] { compare(limits, budgets, steps) }
 }
 
 unique type Voucher { code: Text }

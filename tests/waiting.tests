@@ -1,6 +1,6 @@
 // Seeing and bounding what's waiting across all keys.
 
-import batcher { Batch, Batcher, Limits, Reason, Weight }
+import batcher { Batch, Batcher, Budgets, Limits, Reason, Weight }
 
 const huge = 1 << 62  // Two of these are one more than the largest Int.
 
@@ -51,7 +51,8 @@ test "the total weight is exact up to the largest Int, and too large from one mo
 }
 
 test "flushing one key releases its batch alone, and only once" {
-  var batcher = Batcher<Text, Text>.new(Limits { max_age: 60s })
+  var batcher =
+    Batcher<Text, Text>.new(Limits { max_age: 60s }, each(Budgets {}, Budgets { keys: 2 }))
   fill(edit batcher, [("a1", 2, 0), ("b1", 3, 1), ("a2", 4, 2)])
   expect batcher.flush_key("a") == [batch(["a1", "a2"], 6, :flush)]
   expect batcher.key_count() == 1 and batcher.next_deadline() == at(61)
@@ -74,4 +75,27 @@ test "with no budget, the total weight can grow past 64 bits, and is exact again
 
   expect batcher.flush_key("d") == [batch(["d1"], huge, :flush)]
   expect batcher.total_weight() == :exactly(huge)
+}
+
+test "over the key budget, the earliest deadline leaves, even if it's the new item's" {
+  var batcher = Batcher<Text, Text>.new(Limits { max_age: 60s }, Budgets { keys: 2 })
+  fill(edit batcher, [("b1", 1, 5), ("a1", 9, 6), ("a2", 0, 7)])
+  expect add(edit batcher, "c1", 1, 8) == [batch(["b1"], 1, :key_budget)]
+  expect add(edit batcher, "d1", 1, 0) == [batch(["d1"], 1, :key_budget)]
+  expect batcher.next_deadline() == at(66)
+  expect batcher.flush() == [batch(["a1", "a2"], 9, :flush), batch(["c1"], 1, :flush)]
+}
+
+test "the key budget breaks a tie by the least key, and is the reason even for an overdue batch" {
+  var batcher = Batcher<Text, Text>.new(Limits { max_age: 60s }, Budgets { keys: 2 })
+  fill(edit batcher, [("c1", 9, 0), ("b1", 1, 0)])
+  expect add(edit batcher, "a1", 1, 100) == [batch(["b1"], 1, :key_budget)]
+}
+
+test "an item that leaves at once doesn't count against the key budget" {
+  var batcher =
+    Batcher<Text, Text>.new(Limits { max_weight: 20, max_age: 60s }, Budgets { keys: 1 })
+  fill(edit batcher, [("a1", 1, 0)])
+  expect add(edit batcher, "b1", 20, 1) == [batch(["b1"], 20, :weight)]
+  expect add(edit batcher, "c1", 21, 1) == [batch(["c1"], 21, :oversized)]
 }
