@@ -30,17 +30,19 @@ pub data Limits {
 // Bounds on what's waiting across all keys. One that's left out is no bound at all. To keep within
 // them, `add` may release the batch of any key.
 pub data Budgets {
-  keys: Limit? = none,  // The number of keys that have items waiting.
+  weight: Limit? = none,  // The total weight of the items that are waiting.
+  keys: Limit? = none,    // The number of keys that have items waiting.
 }
 
 // Why a batch left.
 pub type Reason =
-  | count       // It reached the count limit.
-  | weight      // It reached the weight limit, or the next item would have taken it over.
-  | age         // Its deadline had come.
-  | flush       // The caller asked for it.
-  | oversized   // It's a single item that's over the weight limit by itself.
-  | key_budget  // Too many keys were waiting, and it had the earliest deadline.
+  | count          // It reached the count limit.
+  | weight         // It reached the weight limit, or the next item would have taken it over.
+  | age            // Its deadline had come.
+  | flush          // The caller asked for it.
+  | oversized      // It's a single item that's over the weight limit by itself.
+  | weight_budget  // Too much weight was waiting, and it was the heaviest.
+  | key_budget     // Too many keys were waiting, and it had the earliest deadline.
 
 // Some items of one key, in arrival order, with their total weight.
 pub data Batch<K: Owned, T: Owned> { key: K, items: List<T>, weight: Weight, reason: Reason }
@@ -57,7 +59,7 @@ pub fn Batcher.new(limits: Limits, budgets: Budgets = Budgets {}) -> Batcher<K, 
   claim result.limits == limits
   claim every key: K { result.waiting(key).size == 0 }
 
-  Batcher { limits, budgets, groups: Groups.new() }
+  Batcher { limits, budgets, groups: Groups.new(is_ranked: budgets.weight is not none) }
 }
 
 // Adds an item, and returns the batches that have to leave now, in order. There are at most two:
@@ -109,6 +111,7 @@ pub fn Batcher.add(
             and batch.weight + weight > @limits.max_weight))
       :age => index == 0 and (old self).would_release(batch, now)
       :oversized => weight > @limits.max_weight and identical(batch.items, [old item])
+      :weight_budget => @budgets.weight is some(budget) and @groups.weight + batch.weight > budget
       :key_budget => @budgets.keys is some(budget) and @key_count() + 1 > budget
       :flush => false
     }
@@ -131,7 +134,8 @@ pub fn Batcher.add(
     released.push(release(edit @groups, key, reason))
   }
 
-  // One batch is always enough, since an add brings at most one new key.
+  // One batch is always enough for both budgets. The item brought at most one new key, and the
+  // heaviest batch weighs at least as much as the item does.
   if @budgets.batch_to_release(@groups) is some((chosen, reason)) {
     released.push(release(edit @groups, chosen, reason))
   }
@@ -265,6 +269,10 @@ fn Budgets.batch_to_release<K: Key + Ordered + Copy + Owned, T: Owned>(
   self,
   waiting: Groups<K, T>,
 ) -> (K, Reason)? {
+  if @weight is some(budget) and waiting.weight > budget {
+    return ((waiting.heaviest() else never).2, :weight_budget)
+  }
+
   if @keys is some(budget) and waiting.size() > budget {
     return ((waiting.earliest() else never).1, :key_budget)
   }
@@ -294,7 +302,7 @@ pub spec fn items_of<K: Key + Owned, T: Owned>(batches: [Batch<K, T>], key: K) -
   batches.flat_map(batch => if batch.key == key { batch.items } else { [] })
 }
 
-pub spec fn is_budget(reason: Reason) -> Bool { reason is :key_budget }
+pub spec fn is_budget(reason: Reason) -> Bool { reason is :weight_budget | :key_budget }
 
 // A batch is within the limits, or else it's a single item that's flagged as too heavy.
 pub spec fn Limits.allow<K: Owned, T: Owned>(self, batch: Batch<K, T>) -> Bool {

@@ -1,5 +1,5 @@
-// The items that are waiting, grouped by key, with their totals and an index of the groups by
-// deadline. This module keeps them in step, and knows nothing about limits.
+// The items that are waiting, grouped by key, with their totals and indexes of the groups by
+// deadline and by weight. This module keeps them in step, and knows nothing about limits.
 
 import sorted { SortedMap }
 
@@ -11,9 +11,17 @@ pub data Group<T: Owned> { items: List<T>, weight: Weight, deadline: Moment }
 // A group's place in line: its deadline, and then its key to break a tie.
 pub type Turn<K> = (Moment, K)
 
+// A group's place by weight: its weight negated, so that the heaviest is first, and then its turn.
+pub type Rank<K> = (Int, Moment, K)
+
+pub fn rank<K: Copy + Owned, T: Owned>(key: K, group: Group<T>) -> Rank<K> {
+  (-group.weight, group.deadline, key)
+}
+
 pub type Groups<K: Key + Ordered + Copy + Owned, T: Owned> {
   by_key: Map<K, Group<T>>,
   by_deadline: SortedMap<Turn<K>, ()>,
+  by_weight: SortedMap<Rank<K>, ()>?,  // It's optional, since every append has to update it.
   peak_size: Size,  // The most keys that by_key has held since it last gave memory back.
   pub readonly item_count: Size = 0,
   pub readonly weight: i128 = 0,  // Each group's weight fits in an Int, but their total may not.
@@ -28,10 +36,11 @@ pub type Groups<K: Key + Ordered + Copy + Owned, T: Owned> {
   // The room that's kept is in proportion to the keys that are left.
   claim @by_key.size <= @peak_size <= 4 * @by_key.size
 
-pub fn Groups.new() -> Groups<K, T> {
+pub fn Groups.new(is_ranked: Bool) -> Groups<K, T> {
   claim every key: K { result.get(key) is none }
 
-  Groups { by_key: Map(), by_deadline: SortedMap.new(), peak_size: 0 }
+  by_weight: SortedMap<Rank<K>, ()>? = if is_ranked { SortedMap.new() } else { none }
+  Groups { by_key: Map(), by_deadline: SortedMap.new(), by_weight, peak_size: 0 }
 }
 
 pub fn Groups.size(self) -> Size { @by_key.size }
@@ -53,6 +62,9 @@ pub fn Groups.earliest(self) -> read Turn<K>? {
   (try @by_deadline.first()).key
 }
 
+// Returns the rank of the heaviest group, or none if there are no groups or they aren't ranked.
+pub fn Groups.heaviest(self) -> read Rank<K>? { (try (try @by_weight).first()).key }
+
 // Adds an item to the end of its key's group, which then has to leave by the item's deadline too.
 pub fn Groups.append(edit self, key: K, take item: T, weight: Weight, deadline: Moment) {
   proved require (@get(key)?.weight else 0) + weight <= Int.max_value()
@@ -72,6 +84,7 @@ pub fn Groups.append(edit self, key: K, take item: T, weight: Weight, deadline: 
   @item_count += 1
   @weight += weight
   if edit @by_key.get(key) is some(group) {
+    if edit @by_weight is some(ranks) { _ = ranks.remove(rank(key, group)) }
     group.items.push(item)
     group.weight += weight
     if deadline < group.deadline {
@@ -79,8 +92,12 @@ pub fn Groups.append(edit self, key: K, take item: T, weight: Weight, deadline: 
       _ = @by_deadline.put((deadline, key), ())
       group.deadline = deadline
     }
+
+    if edit @by_weight is some(ranks) { _ = ranks.put(rank(key, group), ()) }
   } else {
-    @by_key[key] = Group { items: [item], weight, deadline }
+    group = Group { items: [item], weight, deadline }
+    if edit @by_weight is some(ranks) { _ = ranks.put(rank(key, group), ()) }
+    @by_key[key] = group
     _ = @by_deadline.put((deadline, key), ())
     @peak_size = max(@peak_size, @by_key.size)
   }
@@ -98,12 +115,14 @@ pub fn Groups.remove(edit self, key: K) -> Group<T> {
   @item_count -= group.items.size
   @weight -= group.weight
   _ = @by_deadline.remove((group.deadline, key))
+  if edit @by_weight is some(ranks) { _ = ranks.remove(rank(key, group)) }
 
   // A Map keeps the room that its removed keys had. Giving that back only when three quarters of
   // them have gone keeps the average cost of a removal constant.
   if @by_key.size <= @peak_size / 4 {
     @by_key.shrink_to_fit()
     @by_deadline = copy @by_deadline  // It has no shrink_to_fit, but a copy has no spare room.
+    @by_weight = copy @by_weight
     @peak_size = @by_key.size
   }
 

@@ -1,6 +1,6 @@
 // The edges of what a user can pass in, as README.md describes them.
 
-import batcher { Age, Batch, Batcher, Limit, Limits, Weight }
+import batcher { Age, Batch, Batcher, Budgets, Limit, Limits, Weight }
 import sim
 import tasks
 
@@ -29,6 +29,20 @@ test "a number that's out of range panics at the call" {
   expect add_one(1, 0, 0s, 0) fails tasks.StopReport { reason: :panic, .. }
   expect add_one(1, 1, -1us, 0) fails tasks.StopReport { reason: :panic, .. }
   expect add_one(1, 1, 0s, -1) fails tasks.StopReport { reason: :panic, .. }
+}
+
+fn add_under_budgets(weight: Int, keys: Int) -> Size {
+  tasks.isolated(() => {
+    var numbers = Batcher<Int, Int>.new(Limits { max_age: 1s }, Budgets { weight, keys })
+    numbers.add(0, 0, 1, Moment.epoch()).size
+  })
+}
+
+test "budgets start at 1" {
+  sim.allow_panics(2)
+  expect add_under_budgets(1, 1) == 0
+  expect add_under_budgets(0, 1) fails tasks.StopReport { reason: :panic, .. }
+  expect add_under_budgets(1, 0) fails tasks.StopReport { reason: :panic, .. }
 }
 
 test "a deadline that would be past the last Moment is that Moment" {

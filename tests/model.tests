@@ -52,6 +52,11 @@ fn Model.add(edit self, item: Item) -> List<Batch<Route, Item>> {
     released += @release(route, :weight)
   }
 
+  if @budgets.weight is some(budget) and @waiting.sum(each => each.weight) > budget {
+    heaviest_first = @waiting_routes().sorted_by(each => (-@weight_of(each), @turn_of(each)))
+    released += @release(heaviest_first[0], :weight_budget)
+  }
+
   if @budgets.keys is some(budget) and @waiting_routes().size > budget {
     released += @release(@waiting_routes().sorted_by(each => @turn_of(each))[0], :key_budget)
   }
@@ -116,6 +121,10 @@ fn compare(limits: Limits, budgets: Budgets, steps: [Step]) {
       expect real.weight_of(route) == model.weight_of(route)
     }
 
+    if budgets.weight is some(budget) {
+      expect routes.sum(route => real.weight_of(route)) <= budget
+    }
+
     if budgets.keys is some(budget) { expect real.key_count() <= budget }
     released += actual
   }
@@ -129,10 +138,16 @@ test "it agrees with the model" (count: Positive, weight: Positive, age: Small, 
   compare(Limits { max_count: count, max_weight: weight, max_age: age * 1s }, Budgets {}, steps)
 }
 
+type SmallBudget = Int where 1 <= it <= 24
 type FewKeys = Int where 1 <= it <= 3
 
-test "it agrees with the model under budgets" (keys: FewKeys?, age: Small, steps: List<Step>) {
-  compare(Limits { max_age: age * 1s }, Budgets { keys }, steps)
+test "it agrees with the model under budgets" (
+  weight: SmallBudget?,
+  keys: FewKeys?,
+  age: Small,
+  steps: List<Step>,
+) {
+  compare(Limits { max_age: age * 1s }, Budgets { weight, keys }, steps)
 }
 
 // Generated runs are short and flush often, so they seldom fill a batch.
@@ -157,8 +172,11 @@ test "it agrees with the model over a long run" (seed: u64) {
     max_age: rng.below(6) * 1s,
   }
 
+  weight = 1 + rng.below(24)
   keys = 1 + rng.below(3)
-  for budgets in [Budgets {}, Budgets { keys }] { compare(limits, budgets, steps) }
+  for budgets in [Budgets {}, Budgets { weight }, Budgets { keys }, Budgets { weight, keys }] {
+    compare(limits, budgets, steps)
+  }
 }
 
 unique type Voucher { code: Text }
