@@ -1,7 +1,7 @@
 // Measures the heap that a batcher holds, including the spare room in its tables, which no claim
 // can see.
 
-import batcher { Batcher, Limit, Limits }
+import batcher { Batcher, Budgets, Limit, Limits }
 import runtime
 import sim
 import tasks
@@ -18,10 +18,12 @@ fn bytes_held(
   keys_left: Int,
   work: concurrent fn(edit Batcher<Text, Int>),
   max_count: Limit = 3,
+  budgets: Budgets = Budgets {},
 ) -> Int {
   tasks.isolated(limits: tasks.Limits { memory: 1 << 30 }, () => {
     before = bytes_left()
-    var batcher = Batcher<Text, Int>.new(Limits { max_count, max_weight: 100, max_age: 10s })
+    var batcher =
+      Batcher<Text, Int>.new(Limits { max_count, max_weight: 100, max_age: 10s }, budgets)
     work(edit batcher)
     held = before - bytes_left()
 
@@ -35,9 +37,12 @@ fn add_keys(edit batcher: Batcher<Text, Int>, from: Int, to: Int, weight: Size, 
   for n in from..to { _ = batcher.add("key {n.zero_pad(5)}", n, weight, now) }
 }
 
-fn bytes_for_keys(count: Int) -> Int {
-  bytes_held(count, (edit batcher) => add_keys(edit batcher, 0, count, 1, at(0)))
+fn bytes_for_keys(count: Int, budgets: Budgets) -> Int {
+  bytes_held(count, budgets: budgets, (edit batcher) => add_keys(edit batcher, 0, count, 1, at(0)))
 }
+
+// These are never reached, but they make the batcher keep its index by weight.
+const roomy = Budgets { weight: 1_000_000, keys: 1_000_000 }
 
 // The lower bound shows that the measure works, so that a 0 below means something.
 test "a waiting key takes a few hundred bytes at most" {
@@ -79,7 +84,7 @@ type Exit = count | weight | oversized | poll | flush | flush_key
 test "an emptied batcher holds no memory at all, however its batches left" {
   exit = each(Exit.all)
   count = each(1, 5, 5000)
-  held = bytes_held(0, (edit batcher) => {
+  held = bytes_held(0, budgets: each(Budgets {}, roomy), (edit batcher) => {
     add_keys(edit batcher, 0, count, 1, at(0))
     match exit {
       :count => for _ in 0..2 { add_keys(edit batcher, 0, count, 1, at(0)) }
@@ -96,24 +101,26 @@ test "an emptied batcher holds no memory at all, however its batches left" {
 
 test "after a burst, the keys that are left hold no more than four times as many new ones would" {
   left = each(1, 2, 10, 100, 1000)
-  held = bytes_held(left, (edit batcher) => {
+  budgets = each(Budgets {}, roomy)
+  held = bytes_held(left, budgets: budgets, (edit batcher) => {
     add_keys(edit batcher, 0, left, 1, at(5))
     add_keys(edit batcher, left, 5000, 1, at(0))
     _ = batcher.poll(at(10))
   })
 
-  expect held <= bytes_for_keys(4 * left)
+  expect held <= bytes_for_keys(4 * left, budgets)
 }
 
 test "keys that come and go leave nothing behind, though the batcher is never empty" {
-  held = bytes_held(10, (edit batcher) => {
+  budgets = each(Budgets {}, roomy)
+  held = bytes_held(10, budgets: budgets, (edit batcher) => {
     for n in 0..5000 {
       add_keys(edit batcher, n, n + 1, 1, at(n))
       _ = batcher.poll(at(n))
     }
   })
 
-  expect held <= bytes_for_keys(4 * 10)
+  expect held <= bytes_for_keys(4 * 10, budgets)
 }
 
 // Shrinking the tables at every removal would pass the tests above, and make a flush quadratic.
@@ -121,4 +128,25 @@ test "giving memory back allocates only a little for each key" {
   var batcher = Batcher<Text, Int>.new(Limits { max_age: 10s })
   add_keys(edit batcher, 0, 1000, 1, at(0))
   expect sim.bytes_allocated(() => { _ = batcher.flush() }) < 1000 * 400
+}
+
+test "only a weight budget takes more memory for each key" {
+  plain = bytes_for_keys(1000, Budgets {})
+  expect bytes_for_keys(1000, Budgets { keys: 1000 }) == plain
+  expect plain < bytes_for_keys(1000, Budgets { weight: 1000 }) < 2 * plain
+}
+
+test "keys that leave for a budget leave nothing behind" {
+  budgets = each(Budgets { weight: 10 }, Budgets { keys: 10 })
+  held =
+    bytes_held(10, budgets: budgets, (edit batcher) => add_keys(edit batcher, 0, 5000, 1, at(0)))
+  expect held <= bytes_for_keys(4 * 10, roomy)
+}
+
+test "a batcher that its weight budget has emptied holds no memory" {
+  held = bytes_held(0, budgets: Budgets { weight: 10 }, (edit batcher) => {
+    for _ in 0..2 { add_keys(edit batcher, 0, 1, 6, at(0)) }
+  })
+
+  expect held == 0
 }
