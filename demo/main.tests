@@ -8,6 +8,8 @@ test "the demo uploads each line once" {
     "6s audit (age): ann signed in",
     "9s errors (weight): slow query",
     "9s errors (oversized): a stack trace that is too long for one upload",
-    "10s audit (flush): ann signed out",
+    "12s web (weight_budget): GET /orders/1042/receipt.pdf",
+    "12s audit (flush): ann signed out",
+    "12s errors (flush): disk is full",
   ]
 }
