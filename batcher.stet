@@ -55,8 +55,12 @@ pub type Batcher<K: Key + Ordered + Copy + Owned, T: Owned> {
   // No group is empty, and none waits after it has reached a limit.
   claim all_have_room(@groups, @limits)
 
+  // What's waiting is within each budget.
+  claim if @budgets.weight is some(budget) { @groups.is_ranked() and @groups.weight <= budget }
+  claim if @budgets.keys is some(budget) { @groups.size() <= budget }
+
 pub fn Batcher.new(limits: Limits, budgets: Budgets = Budgets {}) -> Batcher<K, T> {
-  claim result.limits == limits
+  claim result.limits == limits and result.budgets == budgets
   claim every key: K { result.waiting(key).size == 0 }
 
   Batcher { limits, budgets, groups: Groups.new(is_ranked: budgets.weight is not none) }
@@ -151,15 +155,28 @@ pub fn Batcher.key_count(self) -> Size {
 }
 
 // Returns the number of items that are waiting, under all keys.
-pub fn Batcher.item_count(self) -> Size { @groups.item_count }
+pub fn Batcher.item_count(self) -> Int {
+  claim result == @waiting_count()
+
+  Int.of(@groups.item_count) else panic("there can't have been 2^63 adds")
+}
 
 // Returns the weight of the items that are waiting, under all keys.
 pub fn Batcher.total_weight(self) -> TotalWeight {
+  claim match result {
+    :exactly(weight) => weight == @waiting_weight()
+    :too_large => @waiting_weight() > Int.max_value()
+  }
+
   if @groups.weight > Int.max_value() { :too_large } else { :exactly(Int(@groups.weight)) }
 }
 
 // Returns the number of items that are waiting under a key.
-pub fn Batcher.item_count_of(self, key: K) -> Size { @groups.get(key)?.items.size else 0 }
+pub fn Batcher.item_count_of(self, key: K) -> Size {
+  claim result == @waiting(key).size
+
+  @groups.get(key)?.items.size else 0
+}
 
 // Returns the weight of the items that are waiting under a key, which is 0 if there are none.
 pub fn Batcher.weight_of(self, key: K) -> Weight { @groups.get(key)?.weight else 0 }
@@ -200,6 +217,15 @@ pub fn Batcher.flush(edit self) -> List<Batch<K, T>> {
 
 // Releases one key's batch, or nothing if it has none, and leaves the other keys as they are.
 pub fn Batcher.flush_key(edit self, key: K) -> List<Batch<K, T>> {
+  claim result.size == if (old self).deadline_of(key) is none { 0 } else { 1 }
+  claim every batch in result {
+    batch.key == key and batch.reason == :flush and (old self).would_release(batch, none)
+  }
+
+  claim @deadline_of(key) is none
+  claim every other: K { other == key or @is_unchanged(old self, other) }
+  claim @limits == old @limits and @budgets == old @budgets
+
   if @groups.get(key) is none { return [] }
   [release(edit @groups, key, :flush)]
 }
@@ -269,6 +295,14 @@ fn Budgets.batch_to_release<K: Key + Ordered + Copy + Owned, T: Owned>(
   self,
   waiting: Groups<K, T>,
 ) -> (K, Reason)? {
+  proved require @weight is none or waiting.is_ranked()
+
+  prove if waiting.size() > 0 {
+    waiting.get(waiting.keys()[0]) is not none
+  } else {
+    waiting.weight == 0
+  }
+
   if @weight is some(budget) and waiting.weight > budget {
     return ((waiting.heaviest() else never).2, :weight_budget)
   }
@@ -294,6 +328,11 @@ pub spec fn Batcher.waiting_keys(self) -> [K] {
 
   @groups.keys()
 }
+
+// The totals of what's waiting, however large they are.
+pub spec fn Batcher.waiting_count(self) -> Int { @groups.item_count }
+
+pub spec fn Batcher.waiting_weight(self) -> Int { @groups.weight }
 
 pub spec fn Batcher.deadline_of(self, key: K) -> Moment? { @groups.get(key)?.deadline }
 
@@ -349,6 +388,7 @@ pub spec fn Batcher.released_until(
   reason: Reason,
 ) -> Bool {
   @limits == before.limits
+    and @budgets == before.budgets
     and before.are_in_turn(batches)
     and (every batch in batches {
       before.would_release(batch, cutoff) and batch.reason == reason

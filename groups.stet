@@ -23,7 +23,7 @@ pub type Groups<K: Key + Ordered + Copy + Owned, T: Owned> {
   by_deadline: SortedMap<Turn<K>, ()>,
   by_weight: SortedMap<Rank<K>, ()>?,  // It's optional, since every append has to update it.
   peak_size: Size,  // The most keys that by_key has held since it last gave memory back.
-  pub readonly item_count: Size = 0,
+  pub readonly item_count: i128 = 0,  // It's this wide so that `append` can never overflow it.
   pub readonly weight: i128 = 0,  // Each group's weight fits in an Int, but their total may not.
 }
   // The index has each group's turn, and nothing else.
@@ -33,11 +33,29 @@ pub type Groups<K: Key + Ordered + Copy + Owned, T: Owned> {
     @by_key.get(entry.key.1) is some(group) and group.deadline == entry.key.0
   }
 
+  // So does the index by weight, with each group's rank.
+  claim if @by_weight is some(ranks) { ranks.is_valid() }
+  claim if @by_weight is some(ranks) {
+    every key, group in @by_key { ranks.has(rank(key, group)) }
+  }
+  claim if @by_weight is some(ranks) {
+    every entry in ranks.entries() {
+      @by_key.get(entry.key.2) is some(group)
+        and group.weight == -entry.key.0
+        and group.deadline == entry.key.1
+    }
+  }
+
+  claim @item_count == @by_key.entry_list().sum(entry => entry.value.items.size)
+  claim @weight == @by_key.entry_list().sum(entry => entry.value.weight)
+
   // The room that's kept is in proportion to the keys that are left.
   claim @by_key.size <= @peak_size <= 4 * @by_key.size
 
 pub fn Groups.new(is_ranked: Bool) -> Groups<K, T> {
   claim every key: K { result.get(key) is none }
+  claim result.is_ranked() == is_ranked and result.size() == 0
+  claim result.item_count == 0 and result.weight == 0
 
   by_weight: SortedMap<Rank<K>, ()>? = if is_ranked { SortedMap.new() } else { none }
   Groups { by_key: Map(), by_deadline: SortedMap.new(), by_weight, peak_size: 0 }
@@ -46,6 +64,8 @@ pub fn Groups.new(is_ranked: Bool) -> Groups<K, T> {
 pub fn Groups.size(self) -> Size { @by_key.size }
 
 pub spec fn Groups.keys(self) -> [K] { @by_key.entry_list().map(entry => entry.key) }
+
+pub spec fn Groups.is_ranked(self) -> Bool { @by_weight is not none }
 
 pub fn Groups.get(self, key: K) -> read Group<T>? { @by_key.get(key) }
 
@@ -63,7 +83,19 @@ pub fn Groups.earliest(self) -> read Turn<K>? {
 }
 
 // Returns the rank of the heaviest group, or none if there are no groups or they aren't ranked.
-pub fn Groups.heaviest(self) -> read Rank<K>? { (try (try @by_weight).first()).key }
+pub fn Groups.heaviest(self) -> read Rank<K>? {
+  claim if result is some(first) {
+    @get(first.2) is some(group) and first == rank(first.2, group)
+  }
+
+  claim every key: K {
+    if @is_ranked() and @get(key) is some(group) {
+      result is some(first) and first <= rank(key, group)
+    }
+  }
+
+  (try (try @by_weight).first()).key
+}
 
 // Adds an item to the end of its key's group, which then has to leave by the item's deadline too.
 pub fn Groups.append(edit self, key: K, take item: T, weight: Weight, deadline: Moment) {
@@ -81,6 +113,12 @@ pub fn Groups.append(edit self, key: K, take item: T, weight: Weight, deadline: 
     other == key or identical(@get(other), (old self).get(other))
   }
 
+  claim @item_count == old @item_count + 1 and @weight == old @weight + weight
+  claim @size() == (old self).size() + if (old self).get(key) is none { 1 } else { 0 }
+  claim @is_ranked() == (old self).is_ranked()
+
+  proof sum_bounds(@by_key.entry_list(), entry => entry.value.items.size, 0, Int.max_value())
+  proof sum_bounds(@by_key.entry_list(), entry => entry.value.weight, 0, Int.max_value())
   @item_count += 1
   @weight += weight
   if edit @by_key.get(key) is some(group) {
@@ -107,6 +145,9 @@ pub fn Groups.remove(edit self, key: K) -> Group<T> {
   proved require @get(key) is not none
   claim (old self).get(key) is some(before) and identical(result, before)
   claim @get(key) is none and @size() == (old self).size() - 1
+  claim @item_count == old @item_count - result.items.size
+    and @weight == old @weight - result.weight
+  claim @is_ranked() == (old self).is_ranked()
   claim every other: K {
     other == key or identical(@get(other), (old self).get(other))
   }

@@ -2,17 +2,17 @@
 // can't import it.
 
 import sorted
-import ./batcher { Batch, Batcher, Limits, Weight, items_of }
+import ./batcher { Batch, Batcher, Budgets, Limits, Weight, items_of }
 
 // The item carries what `add` was told about it, so the claims can judge a batch by its items, and
 // not by the batcher's own totals and deadlines.
 pub data Item { id: Int, key: Text, weight: Weight, arrived: Moment }
 
 // The times may come in any order.
-pub type Call = add(Item) | poll(Moment) | flush
+pub type Call = add(Item) | poll(Moment) | flush | flush_key(Text)
 
 // Makes any calls on a new batcher, flushes it, and returns every batch that left.
-pub fn run(limits: Limits, calls: [Call]) -> List<Batch<Text, Item>> {
+pub fn run(limits: Limits, budgets: Budgets, calls: [Call]) -> List<Batch<Text, Item>> {
   // Every item leaves exactly once, under its own key, and in arrival order.
   claim every key: Text { items_of(result, key) == arrivals(calls, key) }
   claim every batch in result { keeps_limits(batch, limits) }
@@ -22,7 +22,7 @@ pub fn run(limits: Limits, calls: [Call]) -> List<Batch<Text, Item>> {
   claim terminates
   claim never panics except [sorted.SortedMap.count_one_more]
 
-  var batcher = Batcher<Text, Item>.new(limits), released = List<Batch<Text, Item>>()
+  var batcher = Batcher<Text, Item>.new(limits, budgets), released = List<Batch<Text, Item>>()
   for done, call in calls {
     invariant batcher.limits == limits and is_accurate(batcher)
     invariant every batch in released { keeps_limits(batch, limits) }
@@ -53,7 +53,10 @@ fn make_call(edit batcher: Batcher<Text, Item>, call: Call) -> List<Batch<Text, 
   claim if call is :add(item) and batcher.waiting(item.key).size == 0 {
     result.last() is some(last)
       and (last.items.size == batcher.limits.max_count
-        or last.items.sum(each => each.weight) >= batcher.limits.max_weight)
+        or last.items.sum(each => each.weight) >= batcher.limits.max_weight
+        or (batcher.budgets.weight is some(budget)
+          and batcher.waiting_weight() + last.weight > budget)
+        or batcher.budgets.keys == batcher.key_count())
   }
 
   // A poll leaves no item waiting that has reached the age limit.
@@ -67,12 +70,13 @@ fn make_call(edit batcher: Batcher<Text, Item>, call: Call) -> List<Batch<Text, 
     :add(item) => batcher.add(item.key, item, item.weight, item.arrived)
     :poll(now) => batcher.poll(now)
     :flush => batcher.flush()
+    :flush_key(key) => batcher.flush_key(key)
   }
 }
 
 // A caller that adds some items, polls at each deadline that it's given, and never flushes. It
 // sends each batch as it leaves, and `send` only takes those that are on time.
-pub fn run_punctually(limits: Limits, items: [Item]) -> List<Batch<Text, Item>> {
+pub fn run_punctually(limits: Limits, budgets: Budgets, items: [Item]) -> List<Batch<Text, Item>> {
   // Polling is enough to get every item out, and the batcher doesn't wake its caller forever.
   claim every key: Text {
     items_of(result, key) == items.filter(item => item.key == key)
@@ -81,7 +85,7 @@ pub fn run_punctually(limits: Limits, items: [Item]) -> List<Batch<Text, Item>> 
   claim terminates
   claim never panics except [sorted.SortedMap.count_one_more]
 
-  var batcher = Batcher<Text, Item>.new(limits), sent = List<Batch<Text, Item>>()
+  var batcher = Batcher<Text, Item>.new(limits, budgets), sent = List<Batch<Text, Item>>()
   for done, item in items {
     invariant batcher.limits == limits and is_accurate(batcher)
     invariant every key: Text {
