@@ -115,8 +115,11 @@ pub fn Batcher.add(
             and batch.weight + weight > @limits.max_weight))
       :age => index == 0 and (old self).would_release(batch, now)
       :oversized => weight > @limits.max_weight and identical(batch.items, [old item])
-      :weight_budget => @budgets.weight is some(budget) and @groups.weight + batch.weight > budget
-      :key_budget => @budgets.keys is some(budget) and @key_count() + 1 > budget
+      :weight_budget => @limits.leave_room_in(batch)
+        and @budgets.weight is some(budget)
+        and @waiting_weight() + batch.weight > budget
+      :key_budget =>
+        @limits.leave_room_in(batch) and @budgets.keys is some(budget) and @key_count() + 1 > budget
       :flush => false
     }
   }
@@ -350,6 +353,10 @@ pub spec fn Limits.allow<K: Owned, T: Owned>(self, batch: Batch<K, T>) -> Bool {
   } else {
     1 <= batch.items.size <= @max_count and batch.weight <= @max_weight
   }
+}
+
+pub spec fn Limits.leave_room_in<K: Owned, T: Owned>(self, batch: Batch<K, T>) -> Bool {
+  batch.items.size < @max_count and batch.weight < @max_weight
 }
 
 pub spec fn Batcher.is_unchanged(self, before: Batcher<K, T>, key: K) -> Bool {

@@ -2,7 +2,7 @@
 // can't import it.
 
 import sorted
-import ./batcher { Batch, Batcher, Budgets, Limits, Weight, items_of }
+import ./batcher { Batch, Batcher, Budgets, Limits, Weight, is_budget, items_of }
 
 // The item carries what `add` was told about it, so the claims can judge a batch by its items, and
 // not by the batcher's own totals and deadlines.
@@ -57,6 +57,19 @@ fn make_call(edit batcher: Batcher<Text, Item>, call: Call) -> List<Batch<Text, 
         or (batcher.budgets.weight is some(budget)
           and batcher.waiting_weight() + last.weight > budget)
         or batcher.budgets.keys == batcher.key_count())
+  }
+
+  // A batch leaves for a budget only if keeping it would break that budget, and only in its turn.
+  claim every batch in result {
+    if is_budget(batch.reason) { broken_budget_is_named(batcher, batch) }
+  }
+
+  claim every batch in result {
+    if is_budget(batch.reason) {
+      every key: Text {
+        leaves_before(batch, key, batcher.waiting(key), batcher.limits)
+      }
+    }
   }
 
   // A poll leaves no item waiting that has reached the age limit.
@@ -162,6 +175,32 @@ spec fn keeps_limits(batch: Batch<Text, Item>, limits: Limits) -> Bool {
     and (batch.reason == :oversized) == (weight > limits.max_weight)
     and (batch.reason != :oversized or batch.items.size == 1)
     and arrived_in_time(batch.items, limits)
+}
+
+// If the batch were put back, its reason would be the first budget that's broken, weight first.
+spec fn broken_budget_is_named(batcher: Batcher<Text, Item>, batch: Batch<Text, Item>) -> Bool {
+  if batcher.budgets.weight is some(budget) and batcher.waiting_weight() + batch.weight > budget {
+    batch.reason == :weight_budget
+  } else {
+    batch.reason == :key_budget
+      and batcher.budgets.keys is some(budget)
+      and batcher.key_count() + 1 > budget
+  }
+}
+
+// A budget should choose this batch over some other key's items. The weight budget takes the
+// heavier, and otherwise it's the one with the item that's due first, and then the least key.
+spec fn leaves_before(batch: Batch<Text, Item>, key: Text, others: [Item], limits: Limits) -> Bool {
+  other_weight = others.sum(item => item.weight)
+  if batch.reason == :weight_budget and batch.weight != other_weight {
+    return batch.weight > other_weight
+  }
+
+  every other in others {
+    any item in batch.items {
+      (item.arrived + limits.max_age, batch.key) < (other.arrived + limits.max_age, key)
+    }
+  }
 }
 
 // No item arrived after one that's ahead of it had reached the age limit.
