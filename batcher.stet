@@ -77,6 +77,8 @@ pub fn Batcher.add(
   now: Moment,
 ) -> List<Batch<K, T>> {
   claim identical(items_of(result, key) + @waiting(key), (old self).waiting(key) + [old item])
+  claim @waiting_count() + count_in(result) == (old self).waiting_count() + 1
+  claim @waiting_weight() + weight_in(result) == (old self).waiting_weight() + weight
   claim result.size <= 2 and every batch in result { @limits.allow(batch) }
   claim @limits == old @limits and @budgets == old @budgets
 
@@ -259,6 +261,8 @@ fn Batcher.release_until(edit self, cutoff: Moment?, reason: Reason) -> List<Bat
       }
     }
 
+    invariant @waiting_count() + count_in(released) == (old self).waiting_count()
+    invariant @waiting_weight() + weight_in(released) == (old self).waiting_weight()
     decreases @groups.size()
 
     if cutoff is some(time) and deadline > time { break }
@@ -299,6 +303,7 @@ fn Budgets.batch_to_release<K: Key + Ordered + Copy + Owned, T: Owned>(
   waiting: Groups<K, T>,
 ) -> (K, Reason)? {
   proved require @weight is none or waiting.is_ranked()
+  claim if result is some((key, _)) { waiting.get(key) is not none }
 
   prove if waiting.size() > 0 {
     waiting.get(waiting.keys()[0]) is not none
@@ -342,6 +347,14 @@ pub spec fn Batcher.deadline_of(self, key: K) -> Moment? { @groups.get(key)?.dea
 // The items that some batches hold for a key, in the order that they left.
 pub spec fn items_of<K: Key + Owned, T: Owned>(batches: [Batch<K, T>], key: K) -> [T] {
   batches.flat_map(batch => if batch.key == key { batch.items } else { [] })
+}
+
+pub spec fn count_in<K: Owned, T: Owned>(batches: [Batch<K, T>]) -> Int {
+  batches.sum(batch => batch.items.size)
+}
+
+pub spec fn weight_in<K: Owned, T: Owned>(batches: [Batch<K, T>]) -> Int {
+  batches.sum(batch => batch.weight)
 }
 
 pub spec fn is_budget(reason: Reason) -> Bool { reason is :weight_budget | :key_budget }
@@ -396,6 +409,8 @@ pub spec fn Batcher.released_until(
 ) -> Bool {
   @limits == before.limits
     and @budgets == before.budgets
+    and @waiting_count() + count_in(batches) == before.waiting_count()
+    and @waiting_weight() + weight_in(batches) == before.waiting_weight()
     and before.are_in_turn(batches)
     and (every batch in batches {
       before.would_release(batch, cutoff) and batch.reason == reason

@@ -2,7 +2,9 @@
 // can't import it.
 
 import sorted
-import ./batcher { Batch, Batcher, Budgets, Limits, Weight, is_budget, items_of }
+import ./batcher {
+  Batch, Batcher, Budgets, Limits, Weight, count_in, is_budget, items_of, weight_in,
+}
 
 // The item carries what `add` was told about it, so the claims can judge a batch by its items, and
 // not by the batcher's own totals and deadlines.
@@ -36,9 +38,39 @@ pub fn run(limits: Limits, budgets: Budgets, calls: [Call]) -> List<Batch<Text, 
   released + make_call(edit batcher, :flush)
 }
 
+// Makes any calls on a new batcher, and returns it, unflushed, with every batch that left.
+pub fn run_partway(
+  limits: Limits,
+  budgets: Budgets,
+  calls: [Call],
+) -> (Batcher<Text, Item>, List<Batch<Text, Item>>) {
+  claim accounts_for(result.0, calls, result.1)
+  claim every batch in result.1 { keeps_limits(batch, limits) }
+
+  // What was added and hasn't come back is within the budgets.
+  claim if budgets.weight is some(budget) { weight_added(calls) - weight_in(result.1) <= budget }
+  claim if budgets.keys is some(budget) { result.0.key_count() <= budget }
+
+  var batcher = Batcher<Text, Item>.new(limits, budgets), released = List<Batch<Text, Item>>()
+  for done, call in calls {
+    invariant batcher.limits == limits and batcher.budgets == budgets and is_accurate(batcher)
+    invariant every batch in released { keeps_limits(batch, limits) }
+    invariant accounts_for(batcher, calls[..done], released)
+
+    released.append(make_call(edit batcher, call))
+  }
+
+  (batcher, released)
+}
+
 fn make_call(edit batcher: Batcher<Text, Item>, call: Call) -> List<Batch<Text, Item>> {
   proved require is_accurate(batcher)
   claim batcher.limits == old batcher.limits and is_accurate(batcher)
+  claim batcher.budgets == old batcher.budgets
+  claim batcher.waiting_count() + count_in(result)
+    == (old batcher).waiting_count() + count_added([call])
+  claim batcher.waiting_weight() + weight_in(result)
+    == (old batcher).waiting_weight() + weight_added([call])
   claim every batch in result { keeps_limits(batch, batcher.limits) }
   claim every key: Text {
     items_of(result, key) + batcher.waiting(key)
@@ -166,6 +198,27 @@ pub proof fn key_count_is_exact(batcher: Batcher<Text, Item>, keys: [Text]) {
 // The items that some calls add under a key, in order.
 spec fn arrivals(calls: [Call], key: Text) -> [Item] {
   calls.flat_map(call => if call is :add(item) and item.key == key { [item] } else { [] })
+}
+
+spec fn count_added(calls: [Call]) -> Int { calls.count(call => call is :add(_)) }
+
+spec fn weight_added(calls: [Call]) -> Int {
+  calls.sum(call => if call is :add(item) { item.weight } else { 0 })
+}
+
+// The batcher's amounts, in all and under each key, are those of the items that the calls added and
+// that haven't been released.
+spec fn accounts_for(
+  batcher: Batcher<Text, Item>,
+  calls: [Call],
+  released: [Batch<Text, Item>],
+) -> Bool {
+  batcher.waiting_count() == count_added(calls) - count_in(released)
+    and batcher.waiting_weight() == weight_added(calls) - weight_in(released)
+    and every key: Text {
+      items_of(released, key) + batcher.waiting(key) == arrivals(calls, key)
+        and batcher.weight_of(key) == batcher.waiting(key).sum(item => item.weight)
+    }
 }
 
 spec fn keeps_limits(batch: Batch<Text, Item>, limits: Limits) -> Bool {
