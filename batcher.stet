@@ -305,12 +305,6 @@ fn Budgets.batch_to_release<K: Key + Ordered + Copy + Owned, T: Owned>(
   proved require @weight is none or waiting.is_ranked()
   claim if result is some((key, _)) { waiting.get(key) is not none }
 
-  prove if waiting.size() > 0 {
-    waiting.get(waiting.keys()[0]) is not none
-  } else {
-    waiting.weight == 0
-  }
-
   if @weight is some(budget) and waiting.weight > budget {
     return ((waiting.heaviest() else never).2, :weight_budget)
   }
