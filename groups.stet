@@ -117,6 +117,7 @@ pub fn Groups.append(edit self, key: K, take item: T, weight: Weight, deadline: 
   claim @size() == (old self).size() + if (old self).get(key) is none { 1 } else { 0 }
   claim @is_ranked() == (old self).is_ranked()
 
+  // Each total is at most an Int for each key, which is far from filling an i128.
   proof sum_bounds(@by_key.entry_list(), entry => entry.value.items.size, 0, Int.max_value())
   proof sum_bounds(@by_key.entry_list(), entry => entry.value.weight, 0, Int.max_value())
   @item_count += 1

@@ -20,7 +20,7 @@ pub fn run(limits: Limits, budgets: Budgets, calls: [Call]) -> List<Batch<Text, 
   claim every batch in result { keeps_limits(batch, limits) }
 
   // The other claims only cover calls that return, so these say that every call does. The one panic
-  // that's let off is the deadline index's own, at 2^48 keys.
+  // that's let off is the sorted indexes' own, at 2^48 keys.
   claim terminates
   claim never panics except [sorted.SortedMap.count_one_more]
 
