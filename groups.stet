@@ -18,6 +18,10 @@ pub fn rank<K: Copy + Owned, T: Owned>(key: K, group: Group<T>) -> Rank<K> {
   (-group.weight, group.deadline, key)
 }
 
+spec fn is_rank_of<K: Owned, T: Owned>(place: Rank<K>, group: Group<T>) -> Bool {
+  group.weight == -place.0 and group.deadline == place.1
+}
+
 pub type Groups<K: Key + Ordered + Copy + Owned, T: Owned> {
   by_key: Map<K, Group<T>>,
   by_deadline: SortedMap<Turn<K>, ()>,
@@ -40,9 +44,7 @@ pub type Groups<K: Key + Ordered + Copy + Owned, T: Owned> {
   }
   claim if @by_weight is some(ranks) {
     every entry in ranks.entries() {
-      @by_key.get(entry.key.2) is some(group)
-        and group.weight == -entry.key.0
-        and group.deadline == entry.key.1
+      @by_key.get(entry.key.2) is some(group) and is_rank_of(entry.key, group)
     }
   }
 
@@ -123,7 +125,13 @@ pub fn Groups.append(edit self, key: K, take item: T, weight: Weight, deadline: 
   @item_count += 1
   @weight += weight
   if edit @by_key.get(key) is some(group) {
-    if edit @by_weight is some(ranks) { _ = ranks.remove(rank(key, group)) }
+    if edit @by_weight is some(ranks) {
+      _ = ranks.remove(rank(key, group))
+
+      // A caller that proves this package for tuple keys needs this step, and the one below.
+      prove every entry in ranks.entries() { entry.key.2 != key }
+    }
+
     group.items.push(item)
     group.weight += weight
     if deadline < group.deadline {
@@ -132,7 +140,18 @@ pub fn Groups.append(edit self, key: K, take item: T, weight: Weight, deadline: 
       group.deadline = deadline
     }
 
-    if edit @by_weight is some(ranks) { _ = ranks.put(rank(key, group), ()) }
+    if edit @by_weight is some(ranks) {
+      _ = ranks.put(rank(key, group), ())
+
+      // This key has only its new rank, and the others have their old ones.
+      prove every entry in ranks.entries() {
+        if entry.key.2 == key {
+          is_rank_of(entry.key, group)
+        } else {
+          (old self).get(entry.key.2) is some(other) and is_rank_of(entry.key, other)
+        }
+      }
+    }
   } else {
     group = Group { items: [item], weight, deadline }
     if edit @by_weight is some(ranks) { _ = ranks.put(rank(key, group), ()) }
