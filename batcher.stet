@@ -1,4 +1,5 @@
-// Gathers items by key until a count, weight or age limit is reached, and releases them in batches.
+// Gathers items by key until a count, weight or age limit is reached or the key goes quiet, and
+// releases them in batches.
 //
 // A Batcher never reads a clock or sends anything. You pass in the time, and each call returns the
 // batches that it released.
@@ -8,7 +9,7 @@ pub module
 // A panic would lose every item that's waiting.
 must only panic explicitly
 
-import ./groups { Group, Groups }
+import ./groups { Group, Groups, Timers }
 
 // An item's weight, in any unit that you like, such as bytes.
 pub type Weight = groups.Weight
@@ -25,6 +26,10 @@ pub data Limits {
   max_count: Limit = Int.max_value(),
   max_weight: Limit = Int.max_value(),
   max_age: Age,
+
+  // If this is set, a batch is also due once this long has passed since the latest time that came
+  // with any of its items. The age limit still applies to a key that never goes quiet.
+  quiet_time: Age? = none,
 }
 
 // Bounds on what's waiting across all keys. One that's left out is no bound at all. To keep within
@@ -38,11 +43,12 @@ pub data Budgets {
 pub type Reason =
   | count          // It reached the count limit.
   | weight         // It reached the weight limit, or the next item would have taken it over.
-  | age            // Its deadline had come.
+  | age            // It had reached the age limit, and its key hadn't gone quiet.
   | flush          // The caller asked for it.
   | oversized      // It's a single item that's over the weight limit by itself.
   | weight_budget  // Too much weight was waiting, and it was the heaviest.
   | key_budget     // Too many keys were waiting, and it had the earliest deadline.
+  | quiet          // Its key had been quiet for the quiet time.
 
 // Some items of one key, in arrival order, with their total weight.
 pub data Batch<K: Owned, T: Owned> { key: K, items: List<T>, weight: Weight, reason: Reason }
@@ -102,7 +108,10 @@ pub fn Batcher.add(
 
   // The item never joins a batch whose deadline has come. That batch leaves first, without it.
   claim if (old self).is_due(key, now) {
-    result.first() is some(first) and first.reason == :age and (old self).would_release(first, now)
+    result.first() is some(first)
+      and first.key == key
+      and first.reason == (old self).reason_at(key, now)
+      and (old self).would_release(first, now)
   }
 
   // Nothing leaves before it has to, and a batch that's at both limits gives the count as its
@@ -115,7 +124,9 @@ pub fn Batcher.add(
           or (index == 0
             and (old self).would_release(batch, none)
             and batch.weight + weight > @limits.max_weight))
-      :age => index == 0 and (old self).would_release(batch, now)
+      :age | :quiet => index == 0
+        and (old self).would_release(batch, now)
+        and batch.reason == (old self).reason_at(key, now)
       :oversized => weight > @limits.max_weight and identical(batch.items, [old item])
       :weight_budget => @limits.leave_room_in(batch)
         and @budgets.weight is some(budget)
@@ -138,7 +149,7 @@ pub fn Batcher.add(
     return released
   }
 
-  @groups.append(key, item, weight, now + @limits.max_age)
+  @groups.append(key, item, weight, @limits.timers_from(now))
   if @groups.get(key) is some(group) and @limits.reached_by(group) is some(reason) {
     released.push(release(edit @groups, key, reason))
   }
@@ -206,18 +217,18 @@ pub fn Batcher.next_deadline(self) -> Moment? {
 // Releases every batch whose deadline is at or before `now`, by deadline and then by key.
 pub fn Batcher.poll(edit self, now: Moment) -> List<Batch<K, T>> {
   claim result.is_empty() == not ((old self).next_deadline() is some(next) and next <= now)
-  claim @released_until(old self, now, result, :age)
+  claim @released_until(old self, now, result)
   claim @key_count() == (old self).key_count() - result.size
 
-  @release_until(now, :age)
+  @release_until(now)
 }
 
 // Releases everything, by deadline and then by key. Call it before you drop the batcher, or the
 // items that are waiting are dropped too.
 pub fn Batcher.flush(edit self) -> List<Batch<K, T>> {
-  claim @released_until(old self, none, result, :flush)
+  claim @released_until(old self, none, result)
 
-  @release_until(none, :flush)
+  @release_until(none)
 }
 
 // Releases one key's batch, or nothing if it has none, and leaves the other keys as they are.
@@ -235,9 +246,9 @@ pub fn Batcher.flush_key(edit self, key: K) -> List<Batch<K, T>> {
   [release(edit @groups, key, :flush)]
 }
 
-// Releases the batches whose deadlines are at or before `cutoff`, or all of them if it's none.
-fn Batcher.release_until(edit self, cutoff: Moment?, reason: Reason) -> List<Batch<K, T>> {
-  claim @released_until(old self, cutoff, result, reason)
+// Releases the batches whose deadlines are at or before `cutoff`, or flushes all if it's none.
+fn Batcher.release_until(edit self, cutoff: Moment?) -> List<Batch<K, T>> {
+  claim @released_until(old self, cutoff, result)
   claim @key_count() == (old self).key_count() - result.size
   claim terminates
 
@@ -266,6 +277,12 @@ fn Batcher.release_until(edit self, cutoff: Moment?, reason: Reason) -> List<Bat
     decreases @groups.size()
 
     if cutoff is some(time) and deadline > time { break }
+    reason = if cutoff is some(time) {
+      due_reason(@groups.get(key) else never, time)
+    } else {
+      :flush
+    }
+
     released.push(release(edit @groups, key, reason))
   }
 
@@ -283,9 +300,28 @@ fn release<K: Key + Ordered + Copy + Owned, T: Owned>(
   Batch { key, items: take group.items, weight: group.weight, reason }
 }
 
+// Returns the timers of an item that arrives at `now`.
+fn Limits.timers_from(self, now: Moment) -> Timers {
+  Timers { aged_at: now + @max_age, quiet_at: @quiet_from(now) }
+}
+
+// Says when a key goes quiet if nothing arrives after `now`, or returns none if it never does.
+fn Limits.quiet_from(self, now: Moment) -> Moment? {
+  quiet_time = try @quiet_time
+  quiet_at = now + quiet_time
+
+  // The sum stops at the last Moment, when the key wouldn't yet have been quiet for long enough.
+  if quiet_at - now == quiet_time { quiet_at } else { none }
+}
+
+// Says why a group is leaving, given that its deadline has come.
+fn due_reason<T: Owned>(group: Group<T>, now: Moment) -> Reason {
+  if group.timers.quiet_at is some(quiet_at) and quiet_at <= now { :quiet } else { :age }
+}
+
 // Says why a group has to leave without an item that has just arrived, if it does.
 fn Limits.reason_to_close<T: Owned>(self, group: Group<T>, weight: Weight, now: Moment) -> Reason? {
-  if group.deadline <= now { return :age }
+  if group.deadline() <= now { return due_reason(group, now) }
 
   // This subtracts, since the sum of two weights could overflow.
   if weight > @max_weight - group.weight { :weight } else { none }
@@ -336,7 +372,17 @@ pub spec fn Batcher.waiting_count(self) -> Int { @groups.item_count }
 
 pub spec fn Batcher.waiting_weight(self) -> Int { @groups.weight }
 
-pub spec fn Batcher.deadline_of(self, key: K) -> Moment? { @groups.get(key)?.deadline }
+pub spec fn Batcher.deadline_of(self, key: K) -> Moment? { @groups.get(key)?.deadline() }
+
+pub spec fn Batcher.aged_at(self, key: K) -> Moment? { @groups.get(key)?.timers.aged_at }
+
+pub spec fn Batcher.quiet_at(self, key: K) -> Moment? { @groups.get(key)?.timers.quiet_at }
+
+// The reason that a key's batch gives if it's due at `cutoff`, or is flushed if that's none.
+pub spec fn Batcher.reason_at(self, key: K, cutoff: Moment?) -> Reason {
+  now = cutoff else return :flush
+  if @quiet_at(key) is some(quiet_at) and quiet_at <= now { :quiet } else { :age }
+}
 
 // The items that some batches hold for a key, in the order that they left.
 pub spec fn items_of<K: Key + Owned, T: Owned>(batches: [Batch<K, T>], key: K) -> [T] {
@@ -399,7 +445,6 @@ pub spec fn Batcher.released_until(
   before: Batcher<K, T>,
   cutoff: Moment?,
   batches: [Batch<K, T>],
-  reason: Reason,
 ) -> Bool {
   @limits == before.limits
     and @budgets == before.budgets
@@ -407,7 +452,7 @@ pub spec fn Batcher.released_until(
     and @waiting_weight() + weight_in(batches) == before.waiting_weight()
     and before.are_in_turn(batches)
     and (every batch in batches {
-      before.would_release(batch, cutoff) and batch.reason == reason
+      before.would_release(batch, cutoff) and batch.reason == before.reason_at(batch.key, cutoff)
     })
     and every key: K {
       if before.is_due(key, cutoff) {

@@ -5,8 +5,24 @@ import sorted { SortedMap }
 
 pub type Weight = Int where it >= 0
 
+// When some items reach the age limit, and when their key goes quiet, which is none if it never
+// will.
+pub data Timers { aged_at: Moment, quiet_at: Moment? }
+
+pub fn Timers.deadline(self) -> Moment { min(@aged_at, @quiet_at else @aged_at) }
+
+// Items that wait together are as old as the earliest of them, and quiet only after the latest.
+pub fn Timers.joined(self, other: Timers) -> Timers {
+  Timers {
+    aged_at: min(@aged_at, other.aged_at),
+    quiet_at: if (@quiet_at, other.quiet_at) is (some(a), some(b)) { max(a, b) } else { none },
+  }
+}
+
 // The items that are waiting under one key, in arrival order, with their total weight.
-pub data Group<T: Owned> { items: List<T>, weight: Weight, deadline: Moment }
+pub data Group<T: Owned> { items: List<T>, weight: Weight, timers: Timers }
+
+pub fn Group.deadline(self) -> Moment { @timers.deadline() }
 
 // A group's place in line: its deadline, and then its key to break a tie.
 pub type Turn<K> = (Moment, K)
@@ -15,11 +31,11 @@ pub type Turn<K> = (Moment, K)
 pub type Rank<K> = (Int, Moment, K)
 
 pub fn rank<K: Copy + Owned, T: Owned>(key: K, group: Group<T>) -> Rank<K> {
-  (-group.weight, group.deadline, key)
+  (-group.weight, group.deadline(), key)
 }
 
 spec fn is_rank_of<K: Owned, T: Owned>(place: Rank<K>, group: Group<T>) -> Bool {
-  group.weight == -place.0 and group.deadline == place.1
+  group.weight == -place.0 and group.deadline() == place.1
 }
 
 pub type Groups<K: Key + Ordered + Copy + Owned, T: Owned> {
@@ -32,9 +48,9 @@ pub type Groups<K: Key + Ordered + Copy + Owned, T: Owned> {
 }
   // The index has each group's turn, and nothing else.
   claim @by_deadline.is_valid()
-  claim every key, group in @by_key { @by_deadline.has((group.deadline, key)) }
+  claim every key, group in @by_key { @by_deadline.has((group.deadline(), key)) }
   claim every entry in @by_deadline.entries() {
-    @by_key.get(entry.key.1) is some(group) and group.deadline == entry.key.0
+    @by_key.get(entry.key.1) is some(group) and group.deadline() == entry.key.0
   }
 
   // So does the index by weight, with each group's rank.
@@ -74,11 +90,11 @@ pub fn Groups.get(self, key: K) -> read Group<T>? { @by_key.get(key) }
 // Returns the earliest deadline and its key. Of keys that tie, it returns the least.
 pub fn Groups.earliest(self) -> read Turn<K>? {
   claim if result is some((deadline, key)) {
-    @get(key) is some(group) and group.deadline == deadline
+    @get(key) is some(group) and group.deadline() == deadline
   }
 
   claim every key: K {
-    if @get(key) is some(group) { result is some(turn) and turn <= (group.deadline, key) }
+    if @get(key) is some(group) { result is some(turn) and turn <= (group.deadline(), key) }
   }
 
   (try @by_deadline.first()).key
@@ -99,16 +115,16 @@ pub fn Groups.heaviest(self) -> read Rank<K>? {
   (try (try @by_weight).first()).key
 }
 
-// Adds an item to the end of its key's group, which then has to leave by the item's deadline too.
-pub fn Groups.append(edit self, key: K, take item: T, weight: Weight, deadline: Moment) {
+// Adds an item to the end of its key's group, which may move the group's deadline either way.
+pub fn Groups.append(edit self, key: K, take item: T, weight: Weight, timers: Timers) {
   proved require (@get(key)?.weight else 0) + weight <= Int.max_value()
   claim @get(key) is some(group)
     and if (old self).get(key) is some(before) {
       identical(group.items, before.items + [old item])
         and group.weight == before.weight + weight
-        and group.deadline == min(before.deadline, deadline)
+        and group.timers == before.timers.joined(timers)
     } else {
-      identical(group.items, [old item]) and group.weight == weight and group.deadline == deadline
+      identical(group.items, [old item]) and group.weight == weight and group.timers == timers
     }
 
   claim every other: K {
@@ -134,10 +150,11 @@ pub fn Groups.append(edit self, key: K, take item: T, weight: Weight, deadline: 
 
     group.items.push(item)
     group.weight += weight
-    if deadline < group.deadline {
-      _ = @by_deadline.remove((group.deadline, key))
-      _ = @by_deadline.put((deadline, key), ())
-      group.deadline = deadline
+    old_deadline = group.deadline()
+    group.timers = group.timers.joined(timers)
+    if group.deadline() != old_deadline {
+      _ = @by_deadline.remove((old_deadline, key))
+      _ = @by_deadline.put((group.deadline(), key), ())
     }
 
     if edit @by_weight is some(ranks) {
@@ -153,10 +170,10 @@ pub fn Groups.append(edit self, key: K, take item: T, weight: Weight, deadline: 
       }
     }
   } else {
-    group = Group { items: [item], weight, deadline }
+    group = Group { items: [item], weight, timers }
     if edit @by_weight is some(ranks) { _ = ranks.put(rank(key, group), ()) }
     @by_key[key] = group
-    _ = @by_deadline.put((deadline, key), ())
+    _ = @by_deadline.put((timers.deadline(), key), ())
     @peak_size = max(@peak_size, @by_key.size)
   }
 }
@@ -175,7 +192,7 @@ pub fn Groups.remove(edit self, key: K) -> Group<T> {
   group = @by_key.swap_remove(key) else never
   @item_count -= group.items.size
   @weight -= group.weight
-  _ = @by_deadline.remove((group.deadline, key))
+  _ = @by_deadline.remove((group.deadline(), key))
   if edit @by_weight is some(ranks) { _ = ranks.remove(rank(key, group)) }
 
   // A Map keeps the room that its removed keys had. Giving that back only when three quarters of

@@ -45,6 +45,31 @@ test "budgets start at 1" {
   expect add_under_budgets(1, 0) fails tasks.StopReport { reason: :panic, .. }
 }
 
+fn deadline_with(quiet_time: Duration) -> Moment? {
+  tasks.isolated(() => {
+    var numbers = Batcher<Int, Int>.new(Limits { max_age: 1s, quiet_time })
+    _ = numbers.add(0, 0, 1, Moment.epoch())
+    numbers.next_deadline()
+  })
+}
+
+test "the quiet time starts at 0" {
+  sim.allow_panics(1)
+  expect deadline_with(0s) == Moment.epoch()
+  expect deadline_with(-1us) fails tasks.StopReport { reason: :panic, .. }
+}
+
+test "a key whose quiet time would end past the last Moment never goes quiet" {
+  last = Moment.epoch() + Duration.from_seconds(Int.max_value())
+  var numbers = Batcher<Int, Int>.new(Limits { max_age: 1h, quiet_time: 10s })
+  for (key, left) in [(1, 10s), (2, 10s - 1us), (3, 10s), (3, 1s), (4, 1s), (4, 10s)] {
+    expect numbers.add(key, 0, 0, last - left) == []
+  }
+
+  expect numbers.next_deadline() == last
+  expect numbers.poll(last).map(batch => batch.reason) == [:quiet, :age, :age, :age]
+}
+
 test "a deadline that would be past the last Moment is that Moment" {
   last = Moment.epoch() + Duration.from_seconds(Int.max_value())
   var numbers = Batcher<Int, Int>.new(Limits { max_age: 10s })

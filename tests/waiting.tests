@@ -1,29 +1,9 @@
 // Seeing and bounding what's waiting across all keys.
 
-import batcher { Batch, Batcher, Budgets, Limits, Reason, Weight }
+import batcher { Batcher, Budgets, Limits }
+import ./helpers { add, at, batch, fill }
 
 const huge = 1 << 62  // Two of these are one more than the largest Int.
-
-fn at(second: Int) -> Moment { Moment.from_seconds(second) }
-
-// An item's key is its first letter.
-fn add(
-  edit batcher: Batcher<Text, Text>,
-  item: Str,
-  weight: Weight,
-  second: Int,
-) -> List<Batch<Text, Text>> {
-  batcher.add(item.first_bytes(1), item, weight, at(second))
-}
-
-// Adds items, each with its weight and its second, and expects nothing to leave.
-fn fill(edit batcher: Batcher<Text, Text>, items: [(Str, Weight, Int)]) {
-  for (item, weight, second) in items { expect add(edit batcher, item, weight, second) == [] }
-}
-
-fn batch(items: List<Text>, weight: Weight, reason: Reason) -> Batch<Text, Text> {
-  Batch { key: items[0].first_bytes(1), items, weight, reason }
-}
 
 test "the amounts are those of the waiting items, in all and under each key" {
   var batcher = Batcher<Text, Text>.new(Limits { max_weight: 20, max_age: 60s })
