@@ -21,7 +21,17 @@ fn Model.items_of(self, route: Route) -> List<Item> { @waiting.filter(item => it
 fn Model.weight_of(self, route: Route) -> Int { @items_of(route).sum(item => item.weight) }
 
 fn Model.deadline_of(self, route: Route) -> Moment? {
-  @items_of(route).map(item => item.arrived + @limits.max_age).min()
+  times = @items_of(route).map(item => item.arrived)
+  too_old = (try times.min()) + @limits.max_age
+  quiet_time = @limits.quiet_time else return too_old
+  min(too_old, (try times.max()) + quiet_time)
+}
+
+// Says why a route's items are due, if they are.
+fn Model.why_due(self, route: Route, now: Moment) -> Reason? {
+  waits = @items_of(route).map(item => now - item.arrived)
+  if @limits.quiet_time is some(quiet_time) and (try waits.min()) >= quiet_time { return :quiet }
+  if (try waits.max()) >= @limits.max_age { :age } else { none }
 }
 
 fn Model.waiting_routes(self) -> List<Route> { Set.of(@waiting.map(item => item.route)).keys() }
@@ -40,7 +50,7 @@ fn Model.release(edit self, route: Route, reason: Reason) -> List<Batch<Route, I
 fn Model.add(edit self, item: Item) -> List<Batch<Route, Item>> {
   route = item.route
   var released = List<Batch<Route, Item>>()
-  if @deadline_of(route) is some(due) and item.arrived >= due { released += @release(route, :age) }
+  if @why_due(route, item.arrived) is some(reason) { released += @release(route, reason) }
   if (@items_of(route) + [item]).sum(each => each.weight) > @limits.max_weight {
     released += @release(route, :weight)
   }
@@ -58,18 +68,26 @@ fn Model.add(edit self, item: Item) -> List<Batch<Route, Item>> {
   }
 
   if @budgets.keys is some(budget) and @waiting_routes().size > budget {
-    released += @release(@waiting_routes().sorted_by(each => @turn_of(each))[0], :key_budget)
+    released += @release(@routes_in_turn()[0], :key_budget)
   }
 
   released
 }
 
-fn Model.release_due(edit self, now: Moment, reason: Reason) -> List<Batch<Route, Item>> {
+fn Model.routes_in_turn(self) -> List<Route> { @waiting_routes().sorted_by(each => @turn_of(each)) }
+
+fn Model.poll(edit self, now: Moment) -> List<Batch<Route, Item>> {
   var released = List<Batch<Route, Item>>()
-  for item in @waiting.sorted_by(item => (item.arrived, item.route)) {
-    if now - item.arrived >= @limits.max_age { released += @release(item.route, reason) }
+  for route in @routes_in_turn() {
+    if @why_due(route, now) is some(reason) { released += @release(route, reason) }
   }
 
+  released
+}
+
+fn Model.flush(edit self) -> List<Batch<Route, Item>> {
+  var released = List<Batch<Route, Item>>()
+  for route in @routes_in_turn() { released += @release(route, :flush) }
   released
 }
 
@@ -101,18 +119,18 @@ fn compare(limits: Limits, budgets: Budgets, steps: [Step]) {
         now -= seconds * 1s
         continue
       }
-      :poll => (real.poll(now), model.release_due(now, :age))
+      :poll => (real.poll(now), model.poll(now))
       :wake => {
         now = real.next_deadline() else continue
         expect real.poll(now - 1us) == []
-        (real.poll(now), model.release_due(now, :age))
+        (real.poll(now), model.poll(now))
       }
-      :flush => (real.flush(), model.release_due(now + 9999h, :flush))
+      :flush => (real.flush(), model.flush())
       :flush_key(route) => (real.flush_key(route), model.release(route, :flush))
     }
 
     expect actual == expected
-    expect real.next_deadline() == model.waiting.map(item => item.arrived + limits.max_age).min()
+    expect real.next_deadline() == routes.filter_map(route => model.deadline_of(route)).min()
     expect real.key_count() == Set.of(model.waiting.map(item => item.route)).size
     expect real.item_count() == model.waiting.size
     expect real.total_weight() == :exactly(model.waiting.sum(item => item.weight))
@@ -150,6 +168,16 @@ test "it agrees with the model under budgets" (
   compare(Limits { max_age: age * 1s }, Budgets { weight, keys }, steps)
 }
 
+test "it agrees with the model with a quiet time" (
+  quiet: Small,
+  age: Small,
+  weight: SmallBudget?,
+  keys: FewKeys?,
+  steps: List<Step>,
+) {
+  compare(Limits { max_age: age * 1s, quiet_time: quiet * 1s }, Budgets { weight, keys }, steps)
+}
+
 // Generated runs are short and flush often, so they seldom fill a batch.
 test "it agrees with the model over a long run" (seed: u64) {
   var rng = random.new(seed), steps = List<Step>()
@@ -174,8 +202,10 @@ test "it agrees with the model over a long run" (seed: u64) {
 
   weight = 1 + rng.below(24)
   keys = 1 + rng.below(3)
+  quiet_time = rng.below(5) * 1s
   for budgets in [Budgets {}, Budgets { weight }, Budgets { keys }, Budgets { weight, keys }] {
     compare(limits, budgets, steps)
+    compare(Limits { ..limits, quiet_time }, budgets, steps)
   }
 }
 
