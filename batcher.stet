@@ -277,13 +277,7 @@ fn Batcher.release_until(edit self, cutoff: Moment?) -> List<Batch<K, T>> {
     decreases @groups.size()
 
     if cutoff is some(time) and deadline > time { break }
-    reason = if cutoff is some(time) {
-      due_reason(@groups.get(key) else never, time)
-    } else {
-      :flush
-    }
-
-    released.push(release(edit @groups, key, reason))
+    released.push(release_at(edit @groups, key, cutoff))
   }
 
   released
@@ -300,23 +294,31 @@ fn release<K: Key + Ordered + Copy + Owned, T: Owned>(
   Batch { key, items: take group.items, weight: group.weight, reason }
 }
 
-// Returns the timers of an item that arrives at `now`.
-fn Limits.timers_from(self, now: Moment) -> Timers {
-  Timers { aged_at: now + @max_age, quiet_at: @quiet_from(now) }
+// Releases a group that's due at `cutoff`, or flushes it if that's none.
+fn release_at<K: Key + Ordered + Copy + Owned, T: Owned>(
+  edit waiting: Groups<K, T>,
+  take key: K,
+  cutoff: Moment?,
+) -> Batch<K, T> {
+  proved require waiting.get(key) is not none
+
+  group = waiting.remove(key)
+  reason = if cutoff is some(now) { due_reason(group, now) } else { :flush }
+  Batch { key, items: take group.items, weight: group.weight, reason }
 }
 
-// Says when a key goes quiet if nothing arrives after `now`, or returns none if it never does.
-fn Limits.quiet_from(self, now: Moment) -> Moment? {
-  quiet_time = try @quiet_time
-  quiet_at = now + quiet_time
+// This is the longest Duration, which reaches from the epoch to well past the last Moment.
+const eternity = Duration.from_seconds(Int.max_value())
 
-  // The sum stops at the last Moment, when the key wouldn't yet have been quiet for long enough.
-  if quiet_at - now == quiet_time { quiet_at } else { none }
+// Returns the timers of an item that arrives at `now`.
+fn Limits.timers_from(self, now: Moment) -> Timers {
+  quiet_after = if @quiet_time is some(wait) { now - Moment.epoch() + wait } else { eternity }
+  Timers { aged_at: now + @max_age, quiet_after }
 }
 
 // Says why a group is leaving, given that its deadline has come.
 fn due_reason<T: Owned>(group: Group<T>, now: Moment) -> Reason {
-  if group.timers.quiet_at is some(quiet_at) and quiet_at <= now { :quiet } else { :age }
+  if group.timers.is_quiet(now) { :quiet } else { :age }
 }
 
 // Says why a group has to leave without an item that has just arrived, if it does.
@@ -376,12 +378,12 @@ pub spec fn Batcher.deadline_of(self, key: K) -> Moment? { @groups.get(key)?.dea
 
 pub spec fn Batcher.aged_at(self, key: K) -> Moment? { @groups.get(key)?.timers.aged_at }
 
-pub spec fn Batcher.quiet_at(self, key: K) -> Moment? { @groups.get(key)?.timers.quiet_at }
+pub spec fn Batcher.quiet_after(self, key: K) -> Duration? { @groups.get(key)?.timers.quiet_after }
 
 // The reason that a key's batch gives if it's due at `cutoff`, or is flushed if that's none.
 pub spec fn Batcher.reason_at(self, key: K, cutoff: Moment?) -> Reason {
   now = cutoff else return :flush
-  if @quiet_at(key) is some(quiet_at) and quiet_at <= now { :quiet } else { :age }
+  if @quiet_after(key) is some(wait) and now - Moment.epoch() >= wait { :quiet } else { :age }
 }
 
 // The items that some batches hold for a key, in the order that they left.

@@ -5,17 +5,22 @@ import sorted { SortedMap }
 
 pub type Weight = Int where it >= 0
 
-// When some items reach the age limit, and when their key goes quiet, which is none if it never
-// will.
-pub data Timers { aged_at: Moment, quiet_at: Moment? }
+// When some items reach the age limit, and when their key goes quiet. That's counted from the
+// epoch, so that it can be past the last Moment, for a key that never goes quiet. A `Moment?` would
+// make every key larger and every add slower.
+pub data Timers { aged_at: Moment, quiet_after: Duration }
 
-pub fn Timers.deadline(self) -> Moment { min(@aged_at, @quiet_at else @aged_at) }
+pub fn Timers.deadline(self) -> Moment {
+  if @is_quiet(@aged_at) { Moment.epoch() + @quiet_after } else { @aged_at }
+}
+
+pub fn Timers.is_quiet(self, now: Moment) -> Bool { now - Moment.epoch() >= @quiet_after }
 
 // Items that wait together are as old as the earliest of them, and quiet only after the latest.
 pub fn Timers.joined(self, other: Timers) -> Timers {
   Timers {
     aged_at: min(@aged_at, other.aged_at),
-    quiet_at: if (@quiet_at, other.quiet_at) is (some(a), some(b)) { max(a, b) } else { none },
+    quiet_after: max(@quiet_after, other.quiet_after),
   }
 }
 
@@ -150,11 +155,16 @@ pub fn Groups.append(edit self, key: K, take item: T, weight: Weight, timers: Ti
 
     group.items.push(item)
     group.weight += weight
-    old_deadline = group.deadline()
-    group.timers = group.timers.joined(timers)
-    if group.deadline() != old_deadline {
-      _ = @by_deadline.remove((old_deadline, key))
-      _ = @by_deadline.put((group.deadline(), key), ())
+
+    // With no quiet time, only a clock that runs backwards changes the timers.
+    joined = group.timers.joined(timers)
+    if joined != group.timers {
+      if joined.deadline() != group.deadline() {
+        _ = @by_deadline.remove((group.deadline(), key))
+        _ = @by_deadline.put((joined.deadline(), key), ())
+      }
+
+      group.timers = joined
     }
 
     if edit @by_weight is some(ranks) {
