@@ -87,6 +87,19 @@ fn main() {
     1us,
     Budgets { weight: 200_000 },
   )
+
+  // In the first two, every item moves its key's deadline. In the last, every batch goes quiet.
+  quiet = Limits { max_age: 1h, quiet_time: 2s }
+  run(
+    "a thousand busy keys, with a quiet time",
+    1000,
+    5000,
+    Limits { ..quiet, max_count: 500 },
+    1us,
+  )
+  run("a million busy keys, with a quiet time", 1_000_000, 3, quiet, 1us)
+  run("a million keys that go quiet", 1_000_000, 2, quiet, 10us)
+
   run_over_budget("a thousand keys, over the weight budget", 1000, Budgets { weight: 1000 })
   run_over_budget("a million keys, over the weight budget", 1_000_000, Budgets {
     weight: 1_000_000,

@@ -1,7 +1,7 @@
 // Measures the heap that a batcher holds, including the spare room in its tables, which no claim
 // can see.
 
-import batcher { Batcher, Budgets, Limit, Limits }
+import batcher { Age, Batcher, Budgets, Limit, Limits }
 import runtime
 import sim
 import tasks
@@ -19,11 +19,12 @@ fn bytes_held(
   work: concurrent fn(edit Batcher<Text, Int>),
   max_count: Limit = 3,
   budgets: Budgets = Budgets {},
+  quiet_time: Age? = none,
 ) -> Int {
   tasks.isolated(limits: tasks.Limits { memory: 1 << 30 }, () => {
     before = bytes_left()
-    var batcher =
-      Batcher<Text, Int>.new(Limits { max_count, max_weight: 100, max_age: 10s }, budgets)
+    limits = Limits { max_count, max_weight: 100, max_age: 10s, quiet_time }
+    var batcher = Batcher<Text, Int>.new(limits, budgets)
     work(edit batcher)
     held = before - bytes_left()
 
@@ -146,6 +147,27 @@ test "keys that leave for a budget leave nothing behind" {
 test "a batcher that its weight budget has emptied holds no memory" {
   held = bytes_held(0, budgets: Budgets { weight: 10 }, (edit batcher) => {
     for _ in 0..2 { add_keys(edit batcher, 0, 1, 6, at(0)) }
+  })
+
+  expect held == 0
+}
+
+// The items take the same room either way, so this would show an old deadline that was kept.
+test "starting the wait again leaves nothing behind" {
+  budgets = each(Budgets {}, roomy)
+  expect bytes_for_bursts(5s, budgets) < bytes_for_bursts(none, budgets) + 100 * 100
+}
+
+fn bytes_for_bursts(quiet_time: Age?, budgets: Budgets) -> Int {
+  bytes_held(100, max_count: 1000, budgets: budgets, quiet_time: quiet_time, (edit batcher) => {
+    for n in 0..100 { add_keys(edit batcher, 0, 100, 0, at(0) + n * 1ms) }
+  })
+}
+
+test "a batcher whose keys have all gone quiet holds no memory" {
+  held = bytes_held(0, budgets: each(Budgets {}, roomy), quiet_time: 2s, (edit batcher) => {
+    for second in 0..2 { add_keys(edit batcher, 0, 5000, 1, at(second)) }
+    _ = batcher.poll(at(3))
   })
 
   expect held == 0
