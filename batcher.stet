@@ -137,6 +137,12 @@ pub fn Batcher.add(
     }
   }
 
+  // A budget chooses by the deadlines as they stand once the item has joined.
+  claim if result.last() is some(last) and is_budget(last.reason) {
+    (old self).timers_on_leaving(last, key, now) is some(timers)
+      and every other: K { @is_chosen_over(other, last, timers.deadline()) }
+  }
+
   var released = List<Batch<K, T>>()
   if @groups.get(key) is some(group)
       and @limits.reason_to_close(group, weight, now) is some(reason) {
@@ -376,14 +382,34 @@ pub spec fn Batcher.waiting_weight(self) -> Int { @groups.weight }
 
 pub spec fn Batcher.deadline_of(self, key: K) -> Moment? { @groups.get(key)?.deadline() }
 
-pub spec fn Batcher.aged_at(self, key: K) -> Moment? { @groups.get(key)?.timers.aged_at }
+internal spec fn Batcher.timers_of(self, key: K) -> Timers? { @groups.get(key)?.timers }
 
-pub spec fn Batcher.quiet_after(self, key: K) -> Duration? { @groups.get(key)?.timers.quiet_after }
+// The timers of the batch that leaves last when an item is added under `key`.
+internal spec fn Batcher.timers_on_leaving(
+  self,
+  batch: Batch<K, T>,
+  key: K,
+  now: Moment,
+) -> Timers? {
+  if batch.key != key { return @timers_of(batch.key) }
+  fresh = @limits.timers_from(now)
+  if batch.items.size == 1 { fresh } else { @timers_of(key)?.joined(fresh) }
+}
+
+// A budget prefers a batch with this deadline to whatever is waiting under another key.
+spec fn Batcher.is_chosen_over(self, other: K, batch: Batch<K, T>, deadline: Moment) -> Bool {
+  other_deadline = @deadline_of(other) else return true
+  if batch.reason == :weight_budget and batch.weight != @weight_of(other) {
+    batch.weight > @weight_of(other)
+  } else {
+    (deadline, batch.key) < (other_deadline, other)
+  }
+}
 
 // The reason that a key's batch gives if it's due at `cutoff`, or is flushed if that's none.
 pub spec fn Batcher.reason_at(self, key: K, cutoff: Moment?) -> Reason {
   now = cutoff else return :flush
-  if @quiet_after(key) is some(wait) and now - Moment.epoch() >= wait { :quiet } else { :age }
+  if @timers_of(key) is some(timers) and timers.is_quiet(now) { :quiet } else { :age }
 }
 
 // The items that some batches hold for a key, in the order that they left.

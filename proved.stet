@@ -5,6 +5,7 @@ import sorted
 import ./batcher {
   Batch, Batcher, Budgets, Limits, Weight, count_in, is_budget, items_of, weight_in,
 }
+import ./groups { Timers }
 
 // The item carries what `add` was told about it, so the claims can judge a batch by its items, and
 // not by the batcher's own totals and deadlines.
@@ -111,8 +112,25 @@ fn make_call(edit batcher: Batcher<Text, Item>, call: Call) -> List<Batch<Text, 
     }
   }
 
+  // An add on a batcher with nothing due releases only batches that are on time.
+  claim if call is :add(item) and every key: Text { not (old batcher).is_due(key, item.arrived) } {
+    every batch in result { is_on_time(batch.items, item.arrived, batcher.limits) }
+  }
+
   match call {
-    :add(item) => batcher.add(item.key, item, item.weight, item.arrived)
+    :add(item) => {
+      released = batcher.add(item.key, item, item.weight, item.arrived)
+
+      // The deadlines that a budget compared are those that the items give.
+      prove is_accurate(batcher)
+      proof deadlines_are_exact(batcher)
+      if released.last() is some(last) and last.reason is :weight_budget | :key_budget {
+        spec timers = (old batcher).timers_on_leaving(last, item.key, item.arrived) else never
+        proof timers_are_exact(timers, last.items, batcher.limits)
+      }
+
+      released
+    }
     :poll(now) => batcher.poll(now)
     :flush => batcher.flush()
     :flush_key(key) => batcher.flush_key(key)
@@ -177,12 +195,21 @@ fn send(
   now: Moment,
   limits: Limits,
 ) {
-  // No item has waited longer than the age limit.
-  proved require every batch in batches {
-    every item in batch.items { now - item.arrived <= limits.max_age }
-  }
+  proved require every batch in batches { is_on_time(batch.items, now, limits) }
 
   sent.append(batches)
+}
+
+// A key's deadline is the one that its waiting items give.
+pub proof fn deadlines_are_exact(batcher: Batcher<Text, Item>) {
+  require is_accurate(batcher)
+  claim every key: Text {
+    batcher.deadline_of(key) == deadline_for(batcher.waiting(key), batcher.limits)
+  } by {
+    if batcher.timers_of(key) is some(timers) {
+      timers_are_exact(timers, batcher.waiting(key), batcher.limits)
+    }
+  }
 }
 
 // However you list the keys that have items waiting, `key_count` is the length of your list.
@@ -230,6 +257,11 @@ spec fn keeps_limits(batch: Batch<Text, Item>, limits: Limits) -> Bool {
     and arrived_in_time(batch.items, limits)
 }
 
+// No item has waited longer than the age limit.
+spec fn is_on_time(items: [Item], now: Moment, limits: Limits) -> Bool {
+  every item in items { now - item.arrived <= limits.max_age }
+}
+
 // If the batch were put back, its reason would be the first budget that's broken, weight first.
 spec fn broken_budget_is_named(batcher: Batcher<Text, Item>, batch: Batch<Text, Item>) -> Bool {
   if batcher.budgets.weight is some(budget) and batcher.waiting_weight() + batch.weight > budget {
@@ -242,18 +274,31 @@ spec fn broken_budget_is_named(batcher: Batcher<Text, Item>, batch: Batch<Text, 
 }
 
 // A budget should choose this batch over some other key's items. The weight budget takes the
-// heavier, and otherwise it's the one with the item that's due first, and then the least key.
+// heavier, and otherwise it's the one that's due first, and then the least key.
 spec fn leaves_before(batch: Batch<Text, Item>, key: Text, others: [Item], limits: Limits) -> Bool {
   other_weight = others.sum(item => item.weight)
   if batch.reason == :weight_budget and batch.weight != other_weight {
     return batch.weight > other_weight
   }
 
-  every other in others {
-    any item in batch.items {
-      (item.arrived + limits.max_age, batch.key) < (other.arrived + limits.max_age, key)
-    }
+  if deadline_for(others, limits) is some(other_deadline) {
+    deadline_for(batch.items, limits) is some(deadline)
+      and (deadline, batch.key) < (other_deadline, key)
   }
+}
+
+// Some items are due when the earliest reaches the age limit, or sooner if the quiet time has
+// passed since the latest.
+spec fn deadline_for(items: [Item], limits: Limits) -> Moment? {
+  opaque
+
+  claim (result is none) == items.is_empty()
+
+  times = items.map(item => item.arrived)
+  earliest = times.min() else return none
+  latest = times.max() else return none
+  quiet_time = limits.quiet_time else return earliest + limits.max_age
+  min(earliest + limits.max_age, latest + quiet_time)
 }
 
 // No item arrived after one that's ahead of it had reached the age limit.
@@ -265,16 +310,31 @@ spec fn arrived_in_time(items: [Item], limits: Limits) -> Bool {
   }
 }
 
-// Each key's weight is the sum of its items', they all arrived in time, and its deadline is when
-// the first of them reaches the age limit.
+// Each key's weight is the sum of its items', they all arrived in time, and its timers are those of
+// the earliest and the latest of them.
 spec fn is_accurate(batcher: Batcher<Text, Item>) -> Bool {
   every key: Text {
     items = batcher.waiting(key)
     batcher.weight_of(key) == items.sum(item => item.weight)
       and arrived_in_time(items, batcher.limits)
-      and if batcher.deadline_of(key) is some(deadline) {
-        (every item in items { deadline <= item.arrived + batcher.limits.max_age })
-          and any item in items { deadline == item.arrived + batcher.limits.max_age }
-      }
+      and if batcher.timers_of(key) is some(timers) { are_timers_of(timers, items, batcher.limits) }
   }
+}
+
+// With no quiet time, a key goes quiet only after the longest Duration, which is never.
+spec fn are_timers_of(timers: Timers, items: [Item], limits: Limits) -> Bool {
+  (every item in items { timers.aged_at <= item.arrived + limits.max_age })
+    and (any item in items { timers.aged_at == item.arrived + limits.max_age })
+    and if limits.quiet_time is some(wait) {
+      (every item in items { timers.quiet_after >= item.arrived - Moment.epoch() + wait })
+        and any item in items { timers.quiet_after == item.arrived - Moment.epoch() + wait }
+    } else {
+      timers.quiet_after == Duration.from_seconds(Int.max_value())
+    }
+}
+
+// Timers that match some items give those items' deadline.
+proof fn timers_are_exact(timers: Timers, items: [Item], limits: Limits) {
+  require are_timers_of(timers, items, limits)
+  claim deadline_for(items, limits) == timers.deadline()
 }
