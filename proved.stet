@@ -112,6 +112,31 @@ fn make_call(edit batcher: Batcher<Text, Item>, call: Call) -> List<Batch<Text, 
     }
   }
 
+  // Nor does it leave a key that has gone quiet.
+  claim if call is :poll(now) {
+    every key: Text {
+      not has_gone_quiet(batcher.waiting(key), now, batcher.limits)
+    }
+  }
+
+  // An item never joins a batch that has gone quiet. That leaves first, whole, and as quiet.
+  claim if call is :add(item)
+      and has_gone_quiet((old batcher).waiting(item.key), item.arrived, batcher.limits) {
+    result.first() is some(first)
+      and first.reason == :quiet
+      and first.key == item.key
+      and first.items == (old batcher).waiting(item.key)
+  }
+
+  // A batch is called quiet only if it is, and one that's called old is old and isn't quiet.
+  claim every batch in result {
+    match call {
+      :add(item) => is_truthful(batch, item.arrived, batcher.limits)
+      :poll(now) => batch.reason is :quiet | :age and is_truthful(batch, now, batcher.limits)
+      :flush | :flush_key(_) => batch.reason == :flush
+    }
+  }
+
   // An add on a batcher with nothing due releases only batches that are on time.
   claim if call is :add(item) and every key: Text { not (old batcher).is_due(key, item.arrived) } {
     every batch in result { is_on_time(batch.items, item.arrived, batcher.limits) }
@@ -257,9 +282,30 @@ spec fn keeps_limits(batch: Batch<Text, Item>, limits: Limits) -> Bool {
     and arrived_in_time(batch.items, limits)
 }
 
-// No item has waited longer than the age limit.
+// No item has waited longer than the age limit, and the key hasn't been quiet for longer than the
+// quiet time.
 spec fn is_on_time(items: [Item], now: Moment, limits: Limits) -> Bool {
-  every item in items { now - item.arrived <= limits.max_age }
+  (every item in items { now - item.arrived <= limits.max_age })
+    and if limits.quiet_time is some(wait) {
+      any item in items { now - item.arrived <= wait }
+    }
+}
+
+// There are items, and every one of them came at least the quiet time ago.
+spec fn has_gone_quiet(items: [Item], now: Moment, limits: Limits) -> Bool {
+  items.size > 0
+    and limits.quiet_time is some(wait)
+    and every item in items { now - item.arrived >= wait }
+}
+
+// If a batch gives one of the two reasons that depend on the time, that's true of it at `now`.
+spec fn is_truthful(batch: Batch<Text, Item>, now: Moment, limits: Limits) -> Bool {
+  match batch.reason {
+    :quiet => has_gone_quiet(batch.items, now, limits)
+    :age => not has_gone_quiet(batch.items, now, limits)
+      and any item in batch.items { item.arrived + limits.max_age <= now }
+    else => true
+  }
 }
 
 // If the batch were put back, its reason would be the first budget that's broken, weight first.
