@@ -230,10 +230,6 @@ pub proof fn deadlines_are_exact(batcher: Batcher<Text, Item>) {
   require is_accurate(batcher)
   claim every key: Text {
     batcher.deadline_of(key) == deadline_for(batcher.waiting(key), batcher.limits)
-  } by {
-    if batcher.timers_of(key) is some(timers) {
-      timers_are_exact(timers, batcher.waiting(key), batcher.limits)
-    }
   }
 }
 
