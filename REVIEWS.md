@@ -1,5 +1,31 @@
 # Reviews
 
+## 2027-01-06, at 1b5d2ff
+A program that imports the package can't be released. The batching itself gave no wrong answer. The code hasn't changed since the review below, so its two bugs are still open.
+
+### What I tried
+All of it was from programs that import the package, and is what the review below left out.
+- Adding the package to a new project, and then building, proving and releasing that. `stet prove deps` passes there, and so does `stet prove` under `must only panic explicitly`, for 18 pairs of key and item types.
+- 15 pairs of types against a new model, with 450,000 calls natively and the same in JavaScript, and no difference. The keys included `()`, u64, i128, Decimal, arrays, nested lists and Frozen, and the times crossed 2^53 microseconds.
+- Four cores sharing one batcher on the README's monotonic clock. A million items each left once and in order. Items with a cleanup were dropped exactly once, and never while waiting.
+- The package with no quiet time against 4a681ad, from before that ticket, over 15 million adds. Checksums of the batches and deadlines matched, the speed was within noise, and a key took up to 6% more memory.
+- Keys coming and going at the sizes where the tables resize, up to 4 million keys, and beside a 100 MB batch. Nothing slowed in proportion. With a million keys, the longest single call took 43 ms.
+- Ten million adds of varied sizes under a 20 MB weight budget. Memory peaked at 29 to 71 MB, and a flush gave it back.
+
+### Bugs
+**1. A program that uses the package fails `stet release`, even the README's own examples.**
+- Input: run `stet new app tool empty`, and in app, `stet add PATH/TO/THIS/FOLDER local/batcher`. Put either of the README's programs in src/main.stet, and run `stet release`.
+- Right answer: it builds out/main. SPEC.md asks for "a package that other programs import", and a release is how a Stet program ships. README.md also says that "you can call the package under `must only panic explicitly`".
+- What it did: it printed "FAILED: 4 errors. Nothing was built." Each is an `unproved` error in the package, which says "Its author needs to fix it". They're at batcher.stet:353 and 357 and groups.stet:202 ("This panics if it's reached"), and groups.stet:157 ("This arithmetic may overflow").
+- How far it goes: all five programs that I tried to release failed alike, down to one `add` and a `flush` on a `Batcher<Int, Int>`. It fails with or without a `must` line in the caller, with `--fresh` or `--thorough`, and after `stet prove deps`.
+- Why it's easy to miss: the caller's `stet check`, `stet build` and `stet prove` all pass, and so does the package's own `stet release`. test/strict_caller.sh stops at `stet prove`.
+- Since when: the smallest program releases with the package as it was just before f30415e, and fails with that commit, which added the package's `must only panic explicitly`. With that line taken out of a scratch copy of today's code, a caller releases. I didn't settle whether the package or the toolchain is at fault.
+
+### For the owner to decide
+Both follow rule 9 in NOTES.md, and both could hurt a user.
+- **One key over the key budget can end all batching.** Take the README's example, with `keys: 5000` and `max_age: 60s`, and let each destination send one line a second, in turn, for ten minutes. With 5,000 destinations that makes 50,000 uploads. With 5,001 it makes 3,000,600, of one line each, because the batch that leaves is always the one whose key is next. README.md advises setting a key budget, and doesn't warn of this.
+- **Bug 2 below happens with a weight budget too,** so a fix should cover both. Use `Budgets { weight: 100 }` in its input, with each item weighing 1. All 1,000 later items left alone, as `:weight_budget`. With the first 100 items at second 0, none left for a budget.
+
 ## 2027-01-06, at 71965bd
 No item was lost, repeated, reordered or late. Two things that README.md promises didn't hold.
 
