@@ -1,15 +1,9 @@
 #!/bin/sh
 # A caller under `must only panic explicitly` proves this package's guards again for its own types,
-# with the claims that they rest on. So those proofs have to go through for more than Text keys.
+# with the claims that they rest on. So its release has to go through for more than Text keys.
 set -e
-package=$PWD
-work=$(mktemp -d)
-trap 'rm -rf "$work"' EXIT
+. test/caller_setup
 
-stet new "$work/caller" tool empty
-cd "$work/caller"
-stet add "$package" local/batcher
-rm -f src/*.tests
 cat > src/main.stet <<'END'
 must only panic explicitly
 
@@ -39,4 +33,5 @@ fn main() {
   use_all(Route { port: 1, host: "a", is_urgent: true }, 2.0)
 }
 END
-stet prove
+line="1 exactly(1) 1"
+expect_release_to_print "$line" "$line" "$line" "$line"
