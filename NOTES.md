@@ -17,6 +17,7 @@ These hold with budgets, single-key flushes and a quiet time too.
 9. A batch leaves for a budget only if keeping it would break that budget, once the add has done all else. For the weight budget, which is judged first, it's the heaviest batch, then the earliest deadline, then the least key. For the key budget it's the earliest deadline, then the least key.
 10. If I poll at each deadline, no batch waits on after its key has been quiet for the quiet time, counted from the latest time that came with any of the batch's items.
 11. A batch gives the reason `quiet` only if its key has been quiet for that long.
+12. A program that uses the package as README.md shows can be released, whether or not it says `must only panic explicitly`.
 
 ## Other rules
 - A batch that's at both the count and the weight limit gives `count` as its reason. One that's overdue when an item that doesn't fit arrives gives `quiet` or `age`, and not `weight`.

@@ -6,9 +6,6 @@
 
 pub module
 
-// A panic would lose every item that's waiting.
-must only panic explicitly
-
 import ./groups { Group, Groups, Timers }
 
 // An item's weight, in any unit that you like, such as bytes.

@@ -1,6 +1,10 @@
 // Laws about a whole run of calls. This file is only here for its proofs, and the package's users
 // can't import it.
 
+// A panic would lose every item that's waiting. This covers batcher.stet and groups.stet too. Don't
+// put it in either, since a caller's release would then reject the guards that rest on claims.
+must only panic explicitly
+
 import sorted
 import ./batcher {
   Batch, Batcher, Budgets, Limits, Weight, count_in, is_budget, items_of, weight_in,

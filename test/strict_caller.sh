@@ -1,6 +1,6 @@
 #!/bin/sh
-# A caller under `must only panic explicitly` proves this package's guards again for its own types,
-# with the claims that they rest on. So its release has to go through for more than Text keys.
+# A caller that claims not to panic proves this package's guards again for its own types, with the
+# claims that they rest on. So its release has to go through for more than Text keys.
 set -e
 . test/caller_setup
 
@@ -8,6 +8,7 @@ cat > src/main.stet <<'END'
 must only panic explicitly
 
 import local/batcher { Batcher, Limits }
+import sorted
 
 unique type Reading { value: F64, labels: Map<Text, Int> }
 
@@ -15,6 +16,8 @@ data Route { port: Int, host: Text, is_urgent: Bool }
 Route is Ordered
 
 fn use_all<K: Key + Ordered + Copy + Owned, T: Owned>(key: K, take item: T) {
+  claim never panics except [sorted.SortedMap.count_one_more, Batcher.item_count]
+
   var waiting = Batcher<K, T>.new(Limits { max_age: 1s })
   _ = waiting.add(key, item, 1, Moment.epoch())
   Console.print("{waiting.item_count()} {waiting.total_weight()} {waiting.weight_of(key)}")
