@@ -25,7 +25,7 @@ These hold with budgets, single-key flushes and a quiet time too.
 - A batch that's exactly at its count or weight limit leaves at once, though an item that weighs nothing would still have fitted the weight limit.
 - A batcher is an ordinary value that can be copied or dropped. README.md has to warn of both.
 - The key budget is the only limit on keys.
-- A batch keeps its deadline when the clock jumps back. So an item that came with a time a year ahead isn't due for a year, unless an item with an earlier time joins it and brings the age limit forward.
+- A batch keeps its deadline when the clock jumps back. So an item that came with a time a year ahead isn't due for a year, unless an item with an earlier time joins it and brings the age limit forward. It uses the budgets while it waits.
 - The quiet time is optional, and starts at 0. Each item that joins a batch starts the wait again, even one that weighs nothing, so an add can move the next deadline later. An item whose time is earlier than the batch's latest neither restarts nor shortens that wait, though it can still bring the age limit forward.
 - A batch has one deadline, which is the earlier of when it reaches the age limit and when its key goes quiet. That settles the order among keys, and the budgets' choices.
 - A key whose quiet time would end past the last Moment never goes quiet, so its batch leaves for `age`.

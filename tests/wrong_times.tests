@@ -1,7 +1,7 @@
 // What README.md says about a time that's wrong.
 
-import batcher { Batch, Batcher, Budgets, Limits }
-import ./helpers { at }
+import batcher { Batch, Batcher, Budgets, Limits, Reason }
+import ./helpers { add, at, batch, fill }
 
 const limits = Limits { max_age: 60s }
 
@@ -27,9 +27,66 @@ fn are_full(batches: [Batch<Text, Int>], count: Int) -> Bool {
   batches.size == count and batches.all(each => each.items.size == 60 and each.reason == :age)
 }
 
-test "a wrong time affects no batch that starts later" {
-  var batcher = after_fast_clock(each(Budgets {}, Budgets { keys: 100 }, Budgets { weight: 100 }))
+test "with no budget, a fast clock affects no batch that starts later" {
+  var batcher = after_fast_clock(Budgets {})
   expect are_full(send_steadily(edit batcher, 100, 1100), 16)
+}
+
+const filled_budgets = [
+  (Budgets { keys: 100 }, Reason.key_budget),
+  (Budgets { weight: 100 }, Reason.weight_budget),
+]
+
+test "batches from a fast clock that fill a budget end all batching, until the clock catches up" {
+  (budgets, reason) = filled_budgets[each(0, 1)]
+  var batcher = after_fast_clock(budgets)
+  alone = send_steadily(edit batcher, 100, 3600)
+  expect alone.size == 3500 and alone.all(each => each.items.size == 1 and each.reason == reason)
+  expect batcher.key_count() == 100
+
+  _ = send_steadily(edit batcher, 3600, 3661)
+  expect batcher.key_count() == 1
+  expect send_steadily(edit batcher, 3661, 3781).map(each => (each.items.size, each.reason))
+    == [(60, :age), (60, :age)]
+}
+
+test "a flush after a fast clock loses nothing, and batching starts again" {
+  var batcher = after_fast_clock(filled_budgets[each(0, 1)].0)
+  expect batcher.flush().flat_map(each => each.items).sorted() == List.filled_by(100, n => n)
+  expect are_full(send_steadily(edit batcher, 100, 1100), 16)
+}
+
+test "a batch from the future holds its place in the key budget until it's flushed" {
+  var batcher = Batcher<Text, Text>.new(limits, Budgets { keys: 1 })
+  fill(edit batcher, [("a1", 1, 3600)])
+  expect add(edit batcher, "b1", 1, 100) == [batch(["b1"], 1, :key_budget)]
+  expect add(edit batcher, "b2", 1, 101) == [batch(["b2"], 1, :key_budget)]
+  expect batcher.flush() == [batch(["a1"], 1, :flush)]
+
+  fill(edit batcher, [("b3", 1, 102), ("b4", 1, 103)])
+  expect batcher.poll(at(162)) == [batch(["b3", "b4"], 2, :age)]
+}
+
+test "batches from the future hold their places in the weight budget" {
+  var batcher = Batcher<Text, Text>.new(limits, Budgets { weight: 2 })
+  fill(edit batcher, [("a1", 1, 3600), ("c1", 1, 3600)])
+  expect add(edit batcher, "b1", 1, 100) == [batch(["b1"], 1, :weight_budget)]
+  expect add(edit batcher, "b2", 1, 101) == [batch(["b2"], 1, :weight_budget)]
+}
+
+test "with no budget, batches from the future just wait" {
+  var batcher = Batcher<Text, Text>.new(limits)
+  fill(edit batcher, [("a1", 1, 3600), ("c1", 1, 3600), ("b1", 1, 100), ("b2", 1, 101)])
+  expect batcher.poll(at(160)) == [batch(["b1", "b2"], 2, :age)]
+  expect batcher.next_deadline() == at(3660)
+}
+
+test "a wrong time sends off early the batches that it makes look due" {
+  var batcher = Batcher<Text, Text>.new(limits)
+  fill(edit batcher, [("a1", 1, 100), ("b1", 1, 100), ("c1", 1, 100), ("c2", 1, 0)])
+  expect batcher.poll(at(100)) == [batch(["c1", "c2"], 2, :age)]
+  expect add(edit batcher, "a2", 1, 3600) == [batch(["a1"], 1, :age)]
+  expect batcher.poll(at(3600)) == [batch(["b1"], 1, :age)]
 }
 
 type Small = Int where 0 <= it <= 4
