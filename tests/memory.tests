@@ -2,6 +2,7 @@
 // can see.
 
 import batcher { Age, Batcher, Budgets, Limit, Limits }
+import random
 import runtime
 import sim
 import tasks
@@ -110,6 +111,45 @@ test "after a burst, the keys that are left hold no more than four times as many
   })
 
   expect held <= bytes_for_keys(4 * left, budgets)
+}
+
+type BurstSize = Int where 1 <= it <= 1000
+type Spacing = Int where 1 <= it <= 100
+
+// Says which of a burst's keys outlast the rest, which about one in `spacing` does.
+fn draw_stayers(size: BurstSize, spacing: Spacing, seed: u64) -> List<Bool> {
+  var rng = random.new(seed)
+  List.filled_by(size, _ => rng.below(spacing) == 0)
+}
+
+fn add_burst(edit batcher: Batcher<Text, Int>, stays: [Bool]) {
+  for n, is_late in stays {
+    add_keys(edit batcher, n, n + 1, 1, at(if is_late { 5 } else { 0 }))
+  }
+}
+
+// The slack is for the smaller tables, which may each start a new block.
+test "whichever keys are left, they hold no more than the burst did, and a flush frees it all" (
+  size: BurstSize,
+  spacing: Spacing,
+  seed: u64,
+  is_ranked: Bool,
+) {
+  stays = draw_stayers(size, spacing, seed)
+  budgets = if is_ranked { roomy } else { Budgets {} }
+  peak = bytes_held(size, budgets: budgets, (edit batcher) => add_burst(edit batcher, stays))
+  held = bytes_held(stays.count(is_late => is_late), budgets: budgets, (edit batcher) => {
+    add_burst(edit batcher, stays)
+    _ = batcher.poll(at(10))
+  })
+
+  flushed = bytes_held(0, budgets: budgets, (edit batcher) => {
+    add_burst(edit batcher, stays)
+    _ = batcher.poll(at(10))
+    _ = batcher.flush()
+  })
+
+  expect held <= peak + 16_000 and flushed == 0
 }
 
 test "keys that come and go leave nothing behind, though the batcher is never empty" {
