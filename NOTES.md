@@ -11,7 +11,7 @@ These hold with budgets, single-key flushes and a quiet time too.
 3. No batch is empty, or over the count or weight limit. The one exception is an item that's over the weight limit by itself, which leaves alone and flagged, after those waiting ahead of it.
 4. Polling before the reported deadline releases nothing. Polling at or after it releases everything that's due, and nothing else.
 5. If I poll at each deadline, no item waits longer than the age limit.
-6. A key with nothing waiting takes no memory.
+6. A key with nothing waiting takes no memory. The room that it had can still count against a memory limit while keys beside it wait, as README.md says.
 7. After every call, what's waiting is within each budget that I set.
 8. The amounts reported are those of the items that I added and haven't got back. A total weight that's past the largest whole number is reported as too large, and never as a wrong number.
 9. A batch leaves for a budget only if keeping it would break that budget, once the add has done all else. For the weight budget, which is judged first, it's the heaviest batch, then the earliest deadline, then the least key. For the key budget it's the earliest deadline, then the least key.

@@ -101,7 +101,7 @@ test "an emptied batcher holds no memory at all, however its batches left" {
   expect held == 0
 }
 
-test "after a burst, the keys that are left hold no more than four times as many new ones would" {
+test "the first keys of a large burst, once alone, hold no more than four times as many new ones" {
   left = each(1, 2, 10, 100, 1000)
   budgets = each(Budgets {}, roomy)
   held = bytes_held(left, budgets: budgets, (edit batcher) => {

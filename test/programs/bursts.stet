@@ -44,9 +44,14 @@ fn check(title: Str, held: Int, most: Int) {
 }
 
 fn main() {
-  new_keys = bytes_held(4000, (edit numbers) => {
-    for n in 0..4000 { add_key(edit numbers, n, Moment.epoch()) }
-  })
+  check("one burst", bytes_held(1000, (edit numbers) => run_bursts(edit numbers, 1)), 7_300_000)
+  check("ten bursts", bytes_held(1000, (edit numbers) => run_bursts(edit numbers, 10)), 8_000_000)
+  for count in [1, 10] {
+    flushed = bytes_held(0, (edit numbers) => {
+      run_bursts(edit numbers, count)
+      _ = numbers.flush()
+    })
 
-  check("one burst", bytes_held(1000, (edit numbers) => run_bursts(edit numbers, 1)), new_keys)
+    check("{count.with_noun("burst", "bursts")} and a flush", flushed, 0)
+  }
 }
