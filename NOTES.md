@@ -1,8 +1,7 @@
 # Notes
 
 ## Open questions
-- Should the age limit still cut a burst that never goes quiet? The ticket says that each item starts the wait again, and doesn't mention the age limit. Rule 5 outranks it, so for now a batch's deadline is the earlier of the two, and such a burst leaves for `age`.
-- Which reason should a batch give if it has reached the age limit and its key has gone quiet too, at a tie or because the caller came late? For now it's `quiet`, whichever came first, since the ticket says so of any batch whose key has been quiet. So `age` means that the burst may still be going on.
+None.
 
 ## What must always hold
 These hold with budgets, single-key flushes and a quiet time too.

@@ -1,6 +1,6 @@
 // Releasing a batch once its key goes quiet.
 
-import batcher { Batcher, Budgets, Limits }
+import batcher { Batcher, Budgets, Limits, Reason }
 import ./helpers { add, at, batch, fill }
 
 const digest = Limits { max_age: 1h, quiet_time: 30s }
@@ -112,4 +112,11 @@ test "a batch that has reached the age limit leaves as quiet if its key has gone
   expect batcher.next_deadline() == at(0) + max_age
   expect add(edit batcher, "a2", 1, 30) == [batch(["a1"], 1, :quiet)]
   expect batcher.poll(at(30)) == [batch(["b1"], 1, :quiet)]
+}
+
+test "at the age limit, a batch gives age only if its key hasn't gone quiet by then" {
+  (last, reason) = each((40, Reason.age), (30, Reason.quiet))
+  var batcher = Batcher<Text, Text>.new(Limits { ..digest, max_age: 60s })
+  fill(edit batcher, [("a1", 1, 0), ("a2", 1, 20), ("a3", 1, last)])
+  expect batcher.poll(at(60)) == [batch(["a1", "a2", "a3"], 3, reason)]
 }
