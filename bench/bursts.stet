@@ -1,4 +1,5 @@
 // Measures what a batcher holds after bursts of 100,000 keys, of which every hundredth stays.
+// test/bursts.sh builds and runs it.
 
 import batcher { Batcher, Limits }
 import runtime
