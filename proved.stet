@@ -29,17 +29,8 @@ pub fn run(limits: Limits, budgets: Budgets, calls: [Call]) -> List<Batch<Text, 
   claim terminates
   claim never panics except [sorted.SortedMap.count_one_more]
 
-  var batcher = Batcher<Text, Item>.new(limits, budgets), released = List<Batch<Text, Item>>()
-  for done, call in calls {
-    invariant batcher.limits == limits and is_accurate(batcher)
-    invariant every batch in released { keeps_limits(batch, limits) }
-    invariant every key: Text {
-      items_of(released, key) + batcher.waiting(key) == arrivals(calls[..done], key)
-    }
-
-    released.append(make_call(edit batcher, call))
-  }
-
+  (unflushed, released) = run_partway(limits, budgets, calls)
+  var batcher = unflushed
   released + make_call(edit batcher, :flush)
 }
 
@@ -49,6 +40,7 @@ pub fn run_partway(
   budgets: Budgets,
   calls: [Call],
 ) -> (Batcher<Text, Item>, List<Batch<Text, Item>>) {
+  claim result.0.limits == limits and is_accurate(result.0)
   claim accounts_for(result.0, calls, result.1)
   claim every batch in result.1 { keeps_limits(batch, limits) }
 
