@@ -1,4 +1,5 @@
-// Laws about a whole run of calls. This file is only here for its proofs, and the package's users
+// The laws that README.md calls proved, each as a function that makes the calls and claims the law.
+// They judge a batch by its items. This file is only here for its proofs, and the package's users
 // can't import it.
 
 // A panic would lose every item that's waiting. This covers batcher.stet and groups.stet too. Don't
@@ -18,8 +19,13 @@ pub data Item { id: Int, key: Text, weight: Weight, arrived: Moment }
 // The times may come in any order.
 pub type Call = add(Item) | poll(Moment) | flush | flush_key(Text)
 
+pub type ItemBatcher = Batcher<Text, Item>
+pub type Batches = List<Batch<Text, Item>>
+
+// ---- Laws about a whole run of calls ----
+
 // Makes any calls on a new batcher, flushes it, and returns every batch that left.
-pub fn run(limits: Limits, budgets: Budgets, calls: [Call]) -> List<Batch<Text, Item>> {
+pub fn run(limits: Limits, budgets: Budgets, calls: [Call]) -> Batches {
   // Every item leaves exactly once, under its own key, and in arrival order.
   claim every key: Text { items_of(result, key) == arrivals(calls, key) }
   claim every batch in result { keeps_limits(batch, limits) }
@@ -35,12 +41,7 @@ pub fn run(limits: Limits, budgets: Budgets, calls: [Call]) -> List<Batch<Text, 
 }
 
 // Makes any calls on a new batcher, and returns it, unflushed, with every batch that left.
-pub fn run_partway(
-  limits: Limits,
-  budgets: Budgets,
-  calls: [Call],
-) -> (Batcher<Text, Item>, List<Batch<Text, Item>>) {
-  claim result.0.limits == limits and is_accurate(result.0)
+pub fn run_partway(limits: Limits, budgets: Budgets, calls: [Call]) -> (ItemBatcher, Batches) {
   claim accounts_for(result.0, calls, result.1)
   claim every batch in result.1 { keeps_limits(batch, limits) }
 
@@ -48,7 +49,11 @@ pub fn run_partway(
   claim if budgets.weight is some(budget) { weight_added(calls) - weight_in(result.1) <= budget }
   claim if budgets.keys is some(budget) { result.0.key_count() <= budget }
 
-  var batcher = Batcher<Text, Item>.new(limits, budgets), released = List<Batch<Text, Item>>()
+  // This is all that the laws about one call require, so they hold after any run of calls.
+  claim is_accurate(result.0)
+  claim result.0.limits == limits
+
+  var batcher = ItemBatcher.new(limits, budgets), released = Batches()
   for done, call in calls {
     invariant batcher.limits == limits and batcher.budgets == budgets and is_accurate(batcher)
     invariant every batch in released { keeps_limits(batch, limits) }
@@ -60,10 +65,157 @@ pub fn run_partway(
   (batcher, released)
 }
 
-fn make_call(edit batcher: Batcher<Text, Item>, call: Call) -> List<Batch<Text, Item>> {
+// A caller that adds some items, polls at each deadline that it's given, and never flushes. It
+// sends each batch as it leaves, and `send` only takes those that are on time.
+pub fn run_punctually(limits: Limits, budgets: Budgets, items: [Item]) -> Batches {
+  // Polling is enough to get every item out, and the batcher doesn't wake its caller forever.
+  claim every key: Text {
+    items_of(result, key) == items.filter(item => item.key == key)
+  }
+
+  claim terminates
+  claim never panics except [sorted.SortedMap.count_one_more]
+
+  var batcher = ItemBatcher.new(limits, budgets), sent = Batches()
+  for done, item in items {
+    invariant batcher.limits == limits and is_accurate(batcher)
+    invariant every key: Text {
+      items_of(sent, key) + batcher.waiting(key) == items[..done].filter(each => each.key == key)
+    }
+
+    wake_until(edit batcher, edit sent, item.arrived)
+    send(edit sent, add_releases_on_time(edit batcher, item), item.arrived, limits)
+  }
+
+  wake_until(edit batcher, edit sent, none)
+  sent
+}
+
+// ---- Laws about one call, on a batcher that any run of calls may have left ----
+
+// A new item waits unless its batch is full or a budget needs the room. This goes by the batch
+// itself, and not by the reason that it gives.
+pub fn item_waits_if_there_is_room(edit batcher: ItemBatcher, item: Item) -> Batches {
   proved require is_accurate(batcher)
-  claim batcher.limits == old batcher.limits and is_accurate(batcher)
-  claim batcher.budgets == old batcher.budgets
+  claim if batcher.waiting(item.key).size == 0 {
+    result.last() is some(last)
+      and (last.items.size == batcher.limits.max_count
+        or last.items.sum(each => each.weight) >= batcher.limits.max_weight
+        or (batcher.budgets.weight is some(budget)
+          and batcher.waiting_weight() + last.weight > budget)
+        or batcher.budgets.keys == batcher.key_count())
+  }
+
+  make_call(edit batcher, :add(item))
+}
+
+// An item never joins a batch that has gone quiet. That leaves first, whole, and as quiet.
+pub fn quiet_batch_leaves_first(edit batcher: ItemBatcher, item: Item) -> Batches {
+  proved require is_accurate(batcher)
+  claim if has_gone_quiet((old batcher).waiting(item.key), item.arrived, batcher.limits) {
+    result.first() is some(first)
+      and first.reason == :quiet
+      and first.key == item.key
+      and first.items == (old batcher).waiting(item.key)
+  }
+
+  make_call(edit batcher, :add(item))
+}
+
+// An add on a batcher with nothing due releases only batches that are on time.
+pub fn add_releases_on_time(edit batcher: ItemBatcher, item: Item) -> Batches {
+  proved require is_accurate(batcher)
+  claim if every key: Text { not (old batcher).is_due(key, item.arrived) } {
+    every batch in result { is_on_time(batch.items, item.arrived, batcher.limits) }
+  }
+
+  proof what_is_not_due_is_on_time(batcher, item.arrived)
+  make_call(edit batcher, :add(item))
+}
+
+// A batch is called quiet only if it is, and one that's called old is old and isn't quiet. Only an
+// add gives any reason but those and `:flush`.
+pub fn reasons_are_true(edit batcher: ItemBatcher, call: Call) -> Batches {
+  proved require is_accurate(batcher)
+  claim every batch in result {
+    match call {
+      :add(item) => is_truthful(batch, item.arrived, batcher.limits)
+      :poll(now) => batch.reason is :quiet | :age and is_truthful(batch, now, batcher.limits)
+      :flush | :flush_key(_) => batch.reason == :flush
+    }
+  }
+
+  make_call(edit batcher, call)
+}
+
+// A poll leaves no item that has reached the age limit, and no key that has gone quiet.
+pub fn poll_leaves_nothing_due(edit batcher: ItemBatcher, now: Moment) -> Batches {
+  proved require is_accurate(batcher)
+  claim every key: Text {
+    items = batcher.waiting(key)
+    (every item in items { now - item.arrived < batcher.limits.max_age })
+      and not has_gone_quiet(items, now, batcher.limits)
+  }
+
+  make_call(edit batcher, :poll(now))
+}
+
+// A flush leaves nothing under any key.
+pub fn flush_leaves_nothing(edit batcher: ItemBatcher) -> Batches {
+  proved require is_accurate(batcher)
+  claim every key: Text { batcher.waiting(key).size == 0 }
+
+  make_call(edit batcher, :flush)
+}
+
+// A batch leaves for a budget only if keeping it would break that budget, and only in its turn.
+pub fn budgets_choose_by_the_rules(edit batcher: ItemBatcher, item: Item) -> Batches {
+  proved require is_accurate(batcher)
+  claim every batch in result {
+    if is_budget(batch.reason) {
+      broken_budget_is_named(batcher, batch) and every key: Text {
+        leaves_before(batch, key, batcher.waiting(key), batcher.limits)
+      }
+    }
+  }
+
+  released = make_call(edit batcher, :add(item))
+
+  // The deadlines that a budget compared are those that the items give.
+  proof deadlines_are_exact(batcher)
+  if released.last() is some(last) and last.reason is :weight_budget | :key_budget {
+    spec timers = (old batcher).timers_on_leaving(last, item.key, item.arrived) else never
+    proof timers_are_exact(timers, last.items, batcher.limits)
+  }
+
+  released
+}
+
+// A key's deadline is the one that its waiting items give.
+pub proof fn deadlines_are_exact(batcher: ItemBatcher) {
+  require is_accurate(batcher)
+  claim every key: Text {
+    batcher.deadline_of(key) == deadline_for(batcher.waiting(key), batcher.limits)
+  }
+}
+
+// However you list the keys that have items waiting, `key_count` is the length of your list.
+pub proof fn key_count_is_exact(batcher: ItemBatcher, keys: [Text]) {
+  require keys.all_distinct(key => key)
+  require every key: Text { keys.has(key) == (batcher.waiting(key).size > 0) }
+  claim batcher.key_count() == keys.size
+
+  pigeonhole(keys, key => key, batcher.waiting_keys())
+  pigeonhole(batcher.waiting_keys(), key => key, keys)
+}
+
+// ---- The calls that the laws make ----
+
+// Makes one call. Its claims are what the runs above need in order to go from one call to the next.
+fn make_call(edit batcher: ItemBatcher, call: Call) -> Batches {
+  proved require is_accurate(batcher)
+  claim is_accurate(batcher)
+  claim batcher.limits == old batcher.limits and batcher.budgets == old batcher.budgets
   claim batcher.waiting_count() + count_in(result)
     == (old batcher).waiting_count() + count_added([call])
   claim batcher.waiting_weight() + weight_in(result)
@@ -74,122 +226,16 @@ fn make_call(edit batcher: Batcher<Text, Item>, call: Call) -> List<Batch<Text, 
       == (old batcher).waiting(key) + arrivals([call], key)
   }
 
-  claim if call is :flush {
-    every key: Text { batcher.waiting(key).size == 0 }
-  }
-
-  // A new item is never sent off in a batch that still has room, whatever reason the batch gives.
-  claim if call is :add(item) and batcher.waiting(item.key).size == 0 {
-    result.last() is some(last)
-      and (last.items.size == batcher.limits.max_count
-        or last.items.sum(each => each.weight) >= batcher.limits.max_weight
-        or (batcher.budgets.weight is some(budget)
-          and batcher.waiting_weight() + last.weight > budget)
-        or batcher.budgets.keys == batcher.key_count())
-  }
-
-  // A batch leaves for a budget only if keeping it would break that budget, and only in its turn.
-  claim every batch in result {
-    if is_budget(batch.reason) { broken_budget_is_named(batcher, batch) }
-  }
-
-  claim every batch in result {
-    if is_budget(batch.reason) {
-      every key: Text {
-        leaves_before(batch, key, batcher.waiting(key), batcher.limits)
-      }
-    }
-  }
-
-  // A poll leaves no item waiting that has reached the age limit.
-  claim if call is :poll(now) {
-    every key: Text {
-      every item in batcher.waiting(key) { now - item.arrived < batcher.limits.max_age }
-    }
-  }
-
-  // Nor does it leave a key that has gone quiet.
-  claim if call is :poll(now) {
-    every key: Text {
-      not has_gone_quiet(batcher.waiting(key), now, batcher.limits)
-    }
-  }
-
-  // An item never joins a batch that has gone quiet. That leaves first, whole, and as quiet.
-  claim if call is :add(item)
-      and has_gone_quiet((old batcher).waiting(item.key), item.arrived, batcher.limits) {
-    result.first() is some(first)
-      and first.reason == :quiet
-      and first.key == item.key
-      and first.items == (old batcher).waiting(item.key)
-  }
-
-  // A batch is called quiet only if it is, and one that's called old is old and isn't quiet.
-  claim every batch in result {
-    match call {
-      :add(item) => is_truthful(batch, item.arrived, batcher.limits)
-      :poll(now) => batch.reason is :quiet | :age and is_truthful(batch, now, batcher.limits)
-      :flush | :flush_key(_) => batch.reason == :flush
-    }
-  }
-
-  // An add on a batcher with nothing due releases only batches that are on time.
-  claim if call is :add(item) and every key: Text { not (old batcher).is_due(key, item.arrived) } {
-    every batch in result { is_on_time(batch.items, item.arrived, batcher.limits) }
-  }
-
   match call {
-    :add(item) => {
-      released = batcher.add(item.key, item, item.weight, item.arrived)
-
-      // The deadlines that a budget compared are those that the items give.
-      prove is_accurate(batcher)
-      proof deadlines_are_exact(batcher)
-      if released.last() is some(last) and last.reason is :weight_budget | :key_budget {
-        spec timers = (old batcher).timers_on_leaving(last, item.key, item.arrived) else never
-        proof timers_are_exact(timers, last.items, batcher.limits)
-      }
-
-      released
-    }
+    :add(item) => batcher.add(item.key, item, item.weight, item.arrived)
     :poll(now) => batcher.poll(now)
     :flush => batcher.flush()
     :flush_key(key) => batcher.flush_key(key)
   }
 }
 
-// A caller that adds some items, polls at each deadline that it's given, and never flushes. It
-// sends each batch as it leaves, and `send` only takes those that are on time.
-pub fn run_punctually(limits: Limits, budgets: Budgets, items: [Item]) -> List<Batch<Text, Item>> {
-  // Polling is enough to get every item out, and the batcher doesn't wake its caller forever.
-  claim every key: Text {
-    items_of(result, key) == items.filter(item => item.key == key)
-  }
-
-  claim terminates
-  claim never panics except [sorted.SortedMap.count_one_more]
-
-  var batcher = Batcher<Text, Item>.new(limits, budgets), sent = List<Batch<Text, Item>>()
-  for done, item in items {
-    invariant batcher.limits == limits and is_accurate(batcher)
-    invariant every key: Text {
-      items_of(sent, key) + batcher.waiting(key) == items[..done].filter(each => each.key == key)
-    }
-
-    wake_until(edit batcher, edit sent, item.arrived)
-    send(edit sent, make_call(edit batcher, :add(item)), item.arrived, limits)
-  }
-
-  wake_until(edit batcher, edit sent, none)
-  sent
-}
-
 // Polls at each deadline up to `cutoff`, or until nothing is waiting if that's none.
-fn wake_until(
-  edit batcher: Batcher<Text, Item>,
-  edit sent: List<Batch<Text, Item>>,
-  cutoff: Moment?,
-) {
+fn wake_until(edit batcher: ItemBatcher, edit sent: Batches, cutoff: Moment?) {
   proved require is_accurate(batcher)
   claim batcher.limits == old batcher.limits and is_accurate(batcher)
   claim every key: Text { not batcher.is_due(key, cutoff) }
@@ -210,34 +256,13 @@ fn wake_until(
   }
 }
 
-fn send(
-  edit sent: List<Batch<Text, Item>>,
-  take batches: List<Batch<Text, Item>>,
-  now: Moment,
-  limits: Limits,
-) {
+fn send(edit sent: Batches, take batches: Batches, now: Moment, limits: Limits) {
   proved require every batch in batches { is_on_time(batch.items, now, limits) }
 
   sent.append(batches)
 }
 
-// A key's deadline is the one that its waiting items give.
-pub proof fn deadlines_are_exact(batcher: Batcher<Text, Item>) {
-  require is_accurate(batcher)
-  claim every key: Text {
-    batcher.deadline_of(key) == deadline_for(batcher.waiting(key), batcher.limits)
-  }
-}
-
-// However you list the keys that have items waiting, `key_count` is the length of your list.
-pub proof fn key_count_is_exact(batcher: Batcher<Text, Item>, keys: [Text]) {
-  require keys.all_distinct(key => key)
-  require every key: Text { keys.has(key) == (batcher.waiting(key).size > 0) }
-  claim batcher.key_count() == keys.size
-
-  pigeonhole(keys, key => key, batcher.waiting_keys())
-  pigeonhole(batcher.waiting_keys(), key => key, keys)
-}
+// ---- The terms that the laws use ----
 
 // The items that some calls add under a key, in order.
 spec fn arrivals(calls: [Call], key: Text) -> [Item] {
@@ -252,11 +277,7 @@ spec fn weight_added(calls: [Call]) -> Int {
 
 // The batcher's amounts, in all and under each key, are those of the items that the calls added and
 // that haven't been released.
-spec fn accounts_for(
-  batcher: Batcher<Text, Item>,
-  calls: [Call],
-  released: [Batch<Text, Item>],
-) -> Bool {
+spec fn accounts_for(batcher: ItemBatcher, calls: [Call], released: [Batch<Text, Item>]) -> Bool {
   batcher.waiting_count() == count_added(calls) - count_in(released)
     and batcher.waiting_weight() == weight_added(calls) - weight_in(released)
     and every key: Text {
@@ -301,7 +322,7 @@ spec fn is_truthful(batch: Batch<Text, Item>, now: Moment, limits: Limits) -> Bo
 }
 
 // If the batch were put back, its reason would be the first budget that's broken, weight first.
-spec fn broken_budget_is_named(batcher: Batcher<Text, Item>, batch: Batch<Text, Item>) -> Bool {
+spec fn broken_budget_is_named(batcher: ItemBatcher, batch: Batch<Text, Item>) -> Bool {
   if batcher.budgets.weight is some(budget) and batcher.waiting_weight() + batch.weight > budget {
     batch.reason == :weight_budget
   } else {
@@ -350,7 +371,7 @@ spec fn arrived_in_time(items: [Item], limits: Limits) -> Bool {
 
 // Each key's weight is the sum of its items', they all arrived in time, and its timers are those of
 // the earliest and the latest of them.
-spec fn is_accurate(batcher: Batcher<Text, Item>) -> Bool {
+spec fn is_accurate(batcher: ItemBatcher) -> Bool {
   every key: Text {
     items = batcher.waiting(key)
     batcher.weight_of(key) == items.sum(item => item.weight)
@@ -375,4 +396,14 @@ spec fn are_timers_of(timers: Timers, items: [Item], limits: Limits) -> Bool {
 proof fn timers_are_exact(timers: Timers, items: [Item], limits: Limits) {
   require are_timers_of(timers, items, limits)
   claim deadline_for(items, limits) == timers.deadline()
+}
+
+// Items that are waiting, and aren't due yet, could leave on time.
+proof fn what_is_not_due_is_on_time(batcher: ItemBatcher, now: Moment) {
+  require is_accurate(batcher)
+  claim every key: Text {
+    if batcher.waiting(key).size > 0 and not batcher.is_due(key, now) {
+      is_on_time(batcher.waiting(key), now, batcher.limits)
+    }
+  }
 }
