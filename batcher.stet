@@ -6,7 +6,7 @@
 
 pub module
 
-part terms
+part add_rules, terms
 
 import ./groups { Group, Groups, Timers }
 
@@ -81,66 +81,27 @@ pub fn Batcher.add(
   weight: Weight,
   now: Moment,
 ) -> List<Batch<K, T>> {
+  // Nothing is lost, repeated or reordered, and each batch is within the limits.
   claim identical(items_of(result, key) + @waiting(key), (old self).waiting(key) + [old item])
   claim @waiting_count() + count_in(result) == (old self).waiting_count() + 1
   claim @waiting_weight() + weight_in(result) == (old self).waiting_weight() + weight
   claim result.size <= 2 and every batch in result { @limits.allow(batch) }
   claim @limits == old @limits and @budgets == old @budgets
 
-  // Another key is touched only for a budget, and then its batch leaves whole, and last.
-  claim every index, batch in result {
-    if is_budget(batch.reason) {
-      index == result.size - 1 and @deadline_of(batch.key) is none
-    } else {
-      batch.key == key
-    }
-  }
+  // Which batches leave. These rules, and those below, are in add_rules.stet.
+  claim (old self).due_batch_leaves_first(key, now, result)
+  claim @only_budgets_release_other_keys(key, result)
+  claim @other_keys_stay_or_leave_whole(old self, key, result)
+  claim @budgets_choose_in_turn(old self, key, now, result)
 
-  claim every other: K {
-    other == key
-      or if result.last() is some(last) and last.key == other {
-        (old self).would_release(last, none)
-      } else {
-        @is_unchanged(old self, other)
-      }
-  }
-
-  // The item never joins a batch whose deadline has come. That batch leaves first, without it.
-  claim if (old self).is_due(key, now) {
-    result.first() is some(first)
-      and first.key == key
-      and first.reason == (old self).reason_at(key, now)
-      and (old self).would_release(first, now)
-  }
-
-  // Nothing leaves before it has to, and a batch that's at both limits gives the count as its
-  // reason. Only the first batch can be one that the item couldn't join, and it leaves whole.
-  claim every index, batch in result {
-    match batch.reason {
-      :count => batch.items.size == @limits.max_count
-      :weight => batch.items.size < @limits.max_count
-        and (batch.weight == @limits.max_weight
-          or (index == 0
-            and (old self).would_release(batch, none)
-            and batch.weight + weight > @limits.max_weight))
-      :age | :quiet => index == 0
-        and (old self).would_release(batch, now)
-        and batch.reason == (old self).reason_at(key, now)
-      :oversized => weight > @limits.max_weight and identical(batch.items, [old item])
-      :weight_budget => @limits.leave_room_in(batch)
-        and @budgets.weight is some(budget)
-        and @waiting_weight() + batch.weight > budget
-      :key_budget =>
-        @limits.leave_room_in(batch) and @budgets.keys is some(budget) and @key_count() + 1 > budget
-      :flush => false
-    }
-  }
-
-  // A budget chooses by the deadlines as they stand once the item has joined.
-  claim if result.last() is some(last) and is_budget(last.reason) {
-    (old self).timers_on_leaving(last, key, now) is some(timers)
-      and every other: K { @is_chosen_over(other, last, timers.deadline()) }
-  }
+  // Nothing leaves before it has to.
+  claim @count_is_justified(result)
+  claim (old self).weight_is_justified(weight, result)
+  claim (old self).age_and_quiet_are_justified(key, now, result)
+  claim @oversized_is_justified(old item, weight, result)
+  claim @weight_budget_is_justified(result)
+  claim @key_budget_is_justified(result)
+  claim every batch in result { batch.reason != :flush }
 
   var released = List<Batch<K, T>>()
   if @groups.get(key) is some(group)

@@ -111,32 +111,6 @@ pub spec fn Batcher.are_in_turn(self, batches: [Batch<K, T>]) -> Bool {
 
 pub spec fn is_budget(reason: Reason) -> Bool { reason is :weight_budget | :key_budget }
 
-// The timers of the batch that a budget releases when an item is added under `key`.
-internal spec fn Batcher.timers_on_leaving(
-  self,
-  batch: Batch<K, T>,
-  key: K,
-  now: Moment,
-) -> Timers? {
-  if batch.key != key { return @timers_of(batch.key) }
-  fresh = @limits.timers_from(now)
-
-  // The key's own batch ends with the new item. If that's its only item, it joined nothing, and any
-  // timers that the key had belonged to an earlier batch, which the add has just released.
-  is_new_batch = batch.items.size == 1
-  if is_new_batch { fresh } else { @timers_of(key)?.joined(fresh) }
-}
-
-// A budget prefers a batch with this deadline to whatever is waiting under another key.
-spec fn Batcher.is_chosen_over(self, other: K, batch: Batch<K, T>, deadline: Moment) -> Bool {
-  other_deadline = @deadline_of(other) else return true
-  if batch.reason == :weight_budget and batch.weight != @weight_of(other) {
-    batch.weight > @weight_of(other)
-  } else {
-    (deadline, batch.key) < (other_deadline, other)
-  }
-}
-
 // ---- What a poll or a flush does ----
 
 // Each key that was due has left in `batches`, and every other key is as it was.
