@@ -8,7 +8,8 @@ pub module
 
 part add_rules, terms
 
-import ./groups { Group, Groups, Timers }
+import ./groups { Group, Groups }
+import ./timers { Timers }
 
 // An item's weight, in any unit that you like, such as bytes.
 pub type Weight = groups.Weight
@@ -273,14 +274,8 @@ fn release_at<K: Key + Ordered + Copy + Owned, T: Owned>(
   Batch { key, items: take group.items, weight: group.weight, reason }
 }
 
-// This is the longest Duration, which reaches from the epoch to well past the last Moment.
-const eternity = Duration.from_seconds(Int.max_value())
-
 // Returns the timers of an item that arrives at `now`.
-fn Limits.timers_from(self, now: Moment) -> Timers {
-  quiet_after = if @quiet_time is some(wait) { now - Moment.epoch() + wait } else { eternity }
-  Timers { aged_at: now + @max_age, quiet_after }
-}
+fn Limits.timers_from(self, now: Moment) -> Timers { Timers.start(now, @max_age, @quiet_time) }
 
 // Says why a group is leaving, given that its deadline has come.
 fn due_reason<T: Owned>(group: Group<T>, now: Moment) -> Reason {

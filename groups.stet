@@ -1,28 +1,10 @@
 // The items that are waiting, grouped by key, with their totals and indexes of the groups by
-// deadline and by weight. This module keeps them in step, and knows nothing about limits.
+// deadline and by weight. This module keeps them in step. It doesn't decide when a group leaves.
 
 import sorted { SortedMap }
+import ./timers { Timers }
 
 pub type Weight = Int where it >= 0
-
-// When some items reach the age limit, and when their key goes quiet. That's counted from the
-// epoch, so that it can be past the last Moment, for a key that never goes quiet. A `Moment?` would
-// make every key larger and every add slower.
-pub data Timers { aged_at: Moment, quiet_after: Duration }
-
-pub fn Timers.deadline(self) -> Moment {
-  if @is_quiet(@aged_at) { Moment.epoch() + @quiet_after } else { @aged_at }
-}
-
-pub fn Timers.is_quiet(self, now: Moment) -> Bool { now - Moment.epoch() >= @quiet_after }
-
-// Items that wait together are as old as the earliest of them, and quiet only after the latest.
-pub fn Timers.joined(self, other: Timers) -> Timers {
-  Timers {
-    aged_at: min(@aged_at, other.aged_at),
-    quiet_after: max(@quiet_after, other.quiet_after),
-  }
-}
 
 // The items that are waiting under one key, in arrival order, with their total weight.
 pub data Group<T: Owned> { items: List<T>, weight: Weight, timers: Timers }

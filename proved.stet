@@ -2,15 +2,16 @@
 // They judge a batch by its items. This file is only here for its proofs, and the package's users
 // can't import it.
 
-// A panic would lose every item that's waiting. This covers batcher.stet and groups.stet too. Don't
-// put it in either, since a caller's release would then reject the guards that rest on claims.
+// A panic would lose every item that's waiting. This covers the package's other modules too. Don't
+// put it in one of those, since a caller's release would then reject the guards that rest on
+// claims.
 must only panic explicitly
 
 import sorted
 import ./batcher {
   Batch, Batcher, Budgets, Limits, Weight, count_in, is_budget, items_of, weight_in,
 }
-import ./groups { Timers }
+import ./timers { Timers }
 
 // The item carries what `add` was told about it, so the claims can judge a batch by its items, and
 // not by the batcher's own totals and deadlines.
@@ -382,13 +383,15 @@ spec fn is_accurate(batcher: ItemBatcher) -> Bool {
 
 // With no quiet time, a key goes quiet only after the longest Duration, which is never.
 spec fn are_timers_of(timers: Timers, items: [Item], limits: Limits) -> Bool {
-  (every item in items { timers.aged_at <= item.arrived + limits.max_age })
-    and (any item in items { timers.aged_at == item.arrived + limits.max_age })
+  aged = timers.aged_at.since_epoch
+  quiet = timers.quiet_at.since_epoch
+  (every item in items { aged <= item.arrived - Moment.epoch() + limits.max_age })
+    and (any item in items { aged == item.arrived - Moment.epoch() + limits.max_age })
     and if limits.quiet_time is some(wait) {
-      (every item in items { timers.quiet_after >= item.arrived - Moment.epoch() + wait })
-        and any item in items { timers.quiet_after == item.arrived - Moment.epoch() + wait }
+      (every item in items { quiet >= item.arrived - Moment.epoch() + wait })
+        and any item in items { quiet == item.arrived - Moment.epoch() + wait }
     } else {
-      timers.quiet_after == Duration.from_seconds(Int.max_value())
+      quiet == Duration.from_seconds(Int.max_value())
     }
 }
 
