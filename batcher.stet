@@ -107,7 +107,7 @@ pub fn Batcher.add(
   var released = List<Batch<K, T>>()
   if @groups.get(key) is some(group)
       and @limits.reason_to_close(group, weight, now) is some(reason) {
-    released.push(release(edit @groups, key, reason))
+    released.push(to_batch(@groups.remove(key), key, reason))
   }
 
   // No group has room for such an item, so those ahead of it have just left.
@@ -118,13 +118,13 @@ pub fn Batcher.add(
 
   @groups.append(key, item, weight, @limits.timers_from(now))
   if @groups.get(key) is some(group) and @limits.reached_by(group) is some(reason) {
-    released.push(release(edit @groups, key, reason))
+    released.push(to_batch(@groups.remove(key), key, reason))
   }
 
   // One batch is always enough for both budgets. The item brought at most one new key, and the
   // heaviest batch weighs at least as much as the item does.
   if @budgets.batch_to_release(@groups) is some((chosen, reason)) {
-    released.push(release(edit @groups, chosen, reason))
+    released.push(to_batch(@groups.remove(chosen), chosen, reason))
   }
 
   released
@@ -210,7 +210,7 @@ pub fn Batcher.flush_key(edit self, key: K) -> List<Batch<K, T>> {
   claim @limits == old @limits and @budgets == old @budgets
 
   if @groups.get(key) is none { return [] }
-  [release(edit @groups, key, :flush)]
+  [to_batch(@groups.remove(key), key, :flush)]
 }
 
 // Releases the batches whose deadlines are at or before `cutoff`, or flushes all if it's none.
@@ -220,7 +220,7 @@ fn Batcher.release_until(edit self, cutoff: Moment?) -> List<Batch<K, T>> {
   claim terminates
 
   var released = List<Batch<K, T>>()
-  while @groups.earliest() is some((deadline, key)) {
+  while @groups.earliest() is some((deadline, first)) {
     // Each key has either left whole, because it was due, or hasn't been touched.
     invariant every each: K {
       if @deadline_of(each) is none {
@@ -244,33 +244,16 @@ fn Batcher.release_until(edit self, cutoff: Moment?) -> List<Batch<K, T>> {
     decreases @groups.size()
 
     if cutoff is some(time) and deadline > time { break }
-    released.push(release_at(edit @groups, key, cutoff))
+    key = copy first
+    group = @groups.remove(key)
+    reason = if cutoff is some(now) { due_reason(group, now) } else { :flush }
+    released.push(to_batch(group, key, reason))
   }
 
   released
 }
 
-fn release<K: Key + Ordered + Copy + Owned, T: Owned>(
-  edit waiting: Groups<K, T>,
-  take key: K,
-  reason: Reason,
-) -> Batch<K, T> {
-  proved require waiting.get(key) is not none
-
-  group = waiting.remove(key)
-  Batch { key, items: take group.items, weight: group.weight, reason }
-}
-
-// Releases a group that's due at `cutoff`, or flushes it if that's none.
-fn release_at<K: Key + Ordered + Copy + Owned, T: Owned>(
-  edit waiting: Groups<K, T>,
-  take key: K,
-  cutoff: Moment?,
-) -> Batch<K, T> {
-  proved require waiting.get(key) is not none
-
-  group = waiting.remove(key)
-  reason = if cutoff is some(now) { due_reason(group, now) } else { :flush }
+fn to_batch<K: Owned, T: Owned>(take group: Group<T>, take key: K, reason: Reason) -> Batch<K, T> {
   Batch { key, items: take group.items, weight: group.weight, reason }
 }
 
