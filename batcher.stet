@@ -178,7 +178,7 @@ pub fn Batcher.next_deadline(self) -> Moment? {
   claim terminates
   claim never panics
 
-  @groups.earliest()?.0
+  @groups.earliest()?.deadline
 }
 
 // Releases every batch whose deadline is at or before `now`, by deadline and then by key.
@@ -220,7 +220,7 @@ fn Batcher.release_until(edit self, cutoff: Moment?) -> List<Batch<K, T>> {
   claim terminates
 
   var released = List<Batch<K, T>>()
-  while @groups.earliest() is some((deadline, first)) {
+  while @groups.earliest() is some(first) {
     // Each key has either left whole, because it was due, or hasn't been touched.
     invariant every each: K {
       if @deadline_of(each) is none {
@@ -243,8 +243,8 @@ fn Batcher.release_until(edit self, cutoff: Moment?) -> List<Batch<K, T>> {
     invariant @waiting_weight() + weight_in(released) == (old self).waiting_weight()
     decreases @groups.size()
 
-    if cutoff is some(time) and deadline > time { break }
-    key = copy first
+    if cutoff is some(time) and first.deadline > time { break }
+    key = copy first.key
     group = @groups.remove(key)
     reason = if cutoff is some(now) { due_reason(group, now) } else { :flush }
     released.push(to_batch(group, key, reason))
@@ -288,11 +288,11 @@ fn Budgets.batch_to_release<K: Key + Ordered + Copy + Owned, T: Owned>(
   claim if result is some((key, _)) { waiting.get(key) is not none }
 
   if @weight is some(budget) and waiting.weight > budget {
-    return ((waiting.heaviest() else never).2, :weight_budget)
+    return ((waiting.heaviest() else never).key, :weight_budget)
   }
 
   if @keys is some(budget) and waiting.size() > budget {
-    return ((waiting.earliest() else never).1, :key_budget)
+    return ((waiting.earliest() else never).key, :key_budget)
   }
 
   none

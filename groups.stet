@@ -12,17 +12,26 @@ pub data Group<T: Owned> { items: List<T>, weight: Weight, timers: Timers }
 pub fn Group.deadline(self) -> Moment { @timers.deadline() }
 
 // A group's place in line: its deadline, and then its key to break a tie.
-pub type Turn<K> = (Moment, K)
+pub data Turn<K: Owned> { deadline: Moment, key: K }
 
-// A group's place by weight: its weight negated, so that the heaviest is first, and then its turn.
-pub type Rank<K> = (Int, Moment, K)
+Turn is Ordered
+
+// A group's place by weight. That's negated, so that the heaviest is first, and ties go as turns
+// do.
+pub data Rank<K: Owned> { negated_weight: Int, deadline: Moment, key: K }
+
+Rank is Ordered
+
+pub fn turn<K: Copy + Owned, T: Owned>(key: K, group: Group<T>) -> Turn<K> {
+  Turn { deadline: group.deadline(), key }
+}
 
 pub fn rank<K: Copy + Owned, T: Owned>(key: K, group: Group<T>) -> Rank<K> {
-  (-group.weight, group.deadline(), key)
+  Rank { negated_weight: -group.weight, deadline: group.deadline(), key }
 }
 
 spec fn is_rank_of<K: Owned, T: Owned>(place: Rank<K>, group: Group<T>) -> Bool {
-  group.weight == -place.0 and group.deadline() == place.1
+  group.weight == -place.negated_weight and group.deadline() == place.deadline
 }
 
 pub type Groups<K: Key + Ordered + Copy + Owned, T: Owned> {
@@ -35,9 +44,9 @@ pub type Groups<K: Key + Ordered + Copy + Owned, T: Owned> {
 }
   // The index has each group's turn, and nothing else.
   claim @by_deadline.is_valid()
-  claim every key, group in @by_key { @by_deadline.has((group.deadline(), key)) }
+  claim every key, group in @by_key { @by_deadline.has(turn(key, group)) }
   claim every entry in @by_deadline.entries() {
-    @by_key.get(entry.key.1) is some(group) and group.deadline() == entry.key.0
+    @by_key.get(entry.key.key) is some(group) and group.deadline() == entry.key.deadline
   }
 
   // So does the index by weight, with each group's rank.
@@ -47,7 +56,7 @@ pub type Groups<K: Key + Ordered + Copy + Owned, T: Owned> {
   }
   claim if @by_weight is some(ranks) {
     every entry in ranks.entries() {
-      @by_key.get(entry.key.2) is some(group) and is_rank_of(entry.key, group)
+      @by_key.get(entry.key.key) is some(group) and is_rank_of(entry.key, group)
     }
   }
 
@@ -76,12 +85,12 @@ pub fn Groups.get(self, key: K) -> read Group<T>? { @by_key.get(key) }
 
 // Returns the earliest deadline and its key. Of keys that tie, it returns the least.
 pub fn Groups.earliest(self) -> read Turn<K>? {
-  claim if result is some((deadline, key)) {
-    @get(key) is some(group) and group.deadline() == deadline
+  claim if result is some(first) {
+    @get(first.key) is some(group) and group.deadline() == first.deadline
   }
 
   claim every key: K {
-    if @get(key) is some(group) { result is some(turn) and turn <= (group.deadline(), key) }
+    if @get(key) is some(group) { result is some(first) and first <= turn(key, group) }
   }
 
   (try @by_deadline.first()).key
@@ -90,7 +99,7 @@ pub fn Groups.earliest(self) -> read Turn<K>? {
 // Returns the rank of the heaviest group, or none if there are no groups or they aren't ranked.
 pub fn Groups.heaviest(self) -> read Rank<K>? {
   claim if result is some(first) {
-    @get(first.2) is some(group) and first == rank(first.2, group)
+    @get(first.key) is some(group) and first == rank(first.key, group)
   }
 
   claim every key: K {
@@ -132,7 +141,7 @@ pub fn Groups.append(edit self, key: K, take item: T, weight: Weight, timers: Ti
       _ = ranks.remove(rank(key, group))
 
       // A caller that proves this package for tuple keys needs this step, and the one below.
-      prove every entry in ranks.entries() { entry.key.2 != key }
+      prove every entry in ranks.entries() { entry.key.key != key }
     }
 
     group.items.push(item)
@@ -142,8 +151,8 @@ pub fn Groups.append(edit self, key: K, take item: T, weight: Weight, timers: Ti
     joined = group.timers.joined(timers)
     if joined != group.timers {
       if joined.deadline() != group.deadline() {
-        _ = @by_deadline.remove((group.deadline(), key))
-        _ = @by_deadline.put((joined.deadline(), key), ())
+        _ = @by_deadline.remove(turn(key, group))
+        _ = @by_deadline.put(Turn { deadline: joined.deadline(), key }, ())
       }
 
       group.timers = joined
@@ -154,10 +163,10 @@ pub fn Groups.append(edit self, key: K, take item: T, weight: Weight, timers: Ti
 
       // This key has only its new rank, and the others have their old ones.
       prove every entry in ranks.entries() {
-        if entry.key.2 == key {
+        if entry.key.key == key {
           is_rank_of(entry.key, group)
         } else {
-          (old self).get(entry.key.2) is some(other) and is_rank_of(entry.key, other)
+          (old self).get(entry.key.key) is some(other) and is_rank_of(entry.key, other)
         }
       }
     }
@@ -165,7 +174,7 @@ pub fn Groups.append(edit self, key: K, take item: T, weight: Weight, timers: Ti
     group = Group { items: [item], weight, timers }
     if edit @by_weight is some(ranks) { _ = ranks.put(rank(key, group), ()) }
     @by_key[key] = group
-    _ = @by_deadline.put((timers.deadline(), key), ())
+    _ = @by_deadline.put(Turn { deadline: timers.deadline(), key }, ())
     @peak_size = max(@peak_size, @by_key.size)
   }
 }
@@ -184,7 +193,7 @@ pub fn Groups.remove(edit self, key: K) -> Group<T> {
   group = @by_key.swap_remove(key) else never
   @item_count -= group.items.size
   @weight -= group.weight
-  _ = @by_deadline.remove((group.deadline(), key))
+  _ = @by_deadline.remove(turn(key, group))
   if edit @by_weight is some(ranks) { _ = ranks.remove(rank(key, group)) }
 
   // A Map keeps the room that its removed keys had. Giving that back only when three quarters of
