@@ -6,8 +6,7 @@ import random
 import runtime
 import sim
 import tasks
-
-fn at(seconds: Int) -> Moment { Moment.from_seconds(seconds) }
+import ./helpers { at }
 
 fn bytes_left() -> Int {
   runtime.read(:memory_left) else panic("there's no memory limit")
