@@ -1,6 +1,5 @@
 // The limits, deadlines and order of a batcher that has no budget or quiet time.
 
-import sim
 import ./tests/helpers { add, at, batch, fill }
 
 fn new_batcher() -> Batcher<Text, Text> {
@@ -159,25 +158,4 @@ test "the key count follows thousands of keys as they come and go" {
       == [Batch { key: "key {n}", items: ["x", "y"], weight: 2, reason: :age }]
     expect batcher.key_count() == 2999 - n
   }
-}
-
-// A copy of a Map gets a table as large as the original's, so this shows the room that it keeps.
-// It can't see the deadline index's, which tests/memory.tests measures.
-fn bytes_to_copy(batcher: Batcher<Text, Text>) -> Int {
-  var copies = List<Batcher<Text, Text>>()
-  copies.reserve(1)
-  sim.bytes_allocated(() => copies.push(batcher))
-}
-
-test "a burst of keys gives its memory back" {
-  var batcher = new_batcher()
-  for n in 0..20_000 { _ = batcher.add("burst {n}", "item", 1, at(0)) }
-  _ = batcher.add("straggler", "item", 1, at(5))
-  expect bytes_to_copy(batcher) > 1_000_000
-
-  expect batcher.poll(at(10)).size == 20_000
-  expect bytes_to_copy(batcher) < 1000
-
-  expect batcher.flush().size == 1
-  expect bytes_to_copy(batcher) == bytes_to_copy(new_batcher())
 }

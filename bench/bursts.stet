@@ -1,28 +1,8 @@
 // Measures what a batcher holds after bursts of 100,000 keys, of which every hundredth stays.
 // test/bursts.sh builds and runs it.
 
-import batcher { Batcher, Limits }
-import runtime
-import tasks
-
-fn bytes_left() -> Int {
-  runtime.read(:memory_left) else panic("there's no memory limit")
-}
-
-// Does some work on a new batcher, and returns how many bytes the batcher holds afterward. The
-// memory limit is only there to make the runtime count them.
-fn bytes_held(keys_left: Int, work: concurrent fn(edit Batcher<Text, Int>)) -> Int {
-  tasks.isolated(limits: tasks.Limits { memory: 1 << 30 }, () => {
-    before = bytes_left()
-    var numbers = Batcher<Text, Int>.new(Limits { max_age: 10s })
-    work(edit numbers)
-    held = before - bytes_left()
-
-    // Using the batcher here also keeps it from being dropped before it's measured.
-    if numbers.key_count() != keys_left { panic("the key count is wrong") }
-    held
-  })
-}
+import batcher { Batcher }
+import /tests/heap { bytes_held }
 
 fn add_key(edit numbers: Batcher<Text, Int>, n: Int, now: Moment) {
   _ = numbers.add("key {n.zero_pad(5)}", n, 1, now)

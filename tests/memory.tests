@@ -1,38 +1,10 @@
-// Measures the heap that a batcher holds, including the spare room in its tables, which no claim
-// can see.
+// The memory that a batcher holds, including the spare room in its tables, which no claim can see.
 
-import batcher { Age, Batcher, Budgets, Limit, Limits }
+import batcher { Age, Batcher, Budgets, Limits }
 import random
-import runtime
 import sim
-import tasks
+import ./heap { bytes_held }
 import ./helpers { at }
-
-fn bytes_left() -> Int {
-  runtime.read(:memory_left) else panic("there's no memory limit")
-}
-
-// Does some work on a new batcher, and returns how many bytes the batcher holds afterward. The
-// memory limit is only there to make the runtime count them.
-fn bytes_held(
-  keys_left: Int,
-  work: concurrent fn(edit Batcher<Text, Int>),
-  max_count: Limit = 3,
-  budgets: Budgets = Budgets {},
-  quiet_time: Age? = none,
-) -> Int {
-  tasks.isolated(limits: tasks.Limits { memory: 1 << 30 }, () => {
-    before = bytes_left()
-    limits = Limits { max_count, max_weight: 100, max_age: 10s, quiet_time }
-    var batcher = Batcher<Text, Int>.new(limits, budgets)
-    work(edit batcher)
-    held = before - bytes_left()
-
-    // Using the batcher here also keeps it from being dropped before it's measured.
-    expect batcher.key_count() == keys_left
-    held
-  })
-}
 
 fn add_keys(edit batcher: Batcher<Text, Int>, from: Int, to: Int, weight: Size, now: Moment) {
   for n in from..to { _ = batcher.add("key {n.zero_pad(5)}", n, weight, now) }
@@ -110,6 +82,27 @@ test "the first keys of a large burst, once alone, hold no more than four times 
   })
 
   expect held <= bytes_for_keys(4 * left, budgets)
+}
+
+fn add_burst_and_straggler(edit batcher: Batcher<Text, Int>) {
+  add_keys(edit batcher, 0, 20_000, 1, at(0))
+  _ = batcher.add("straggler", 0, 1, at(5))
+}
+
+test "a burst of keys gives its memory back" {
+  peak = bytes_held(20_001, (edit batcher) => add_burst_and_straggler(edit batcher))
+  polled = bytes_held(1, (edit batcher) => {
+    add_burst_and_straggler(edit batcher)
+    expect batcher.poll(at(10)).size == 20_000
+  })
+
+  flushed = bytes_held(0, (edit batcher) => {
+    add_burst_and_straggler(edit batcher)
+    _ = batcher.poll(at(10))
+    expect batcher.flush().size == 1
+  })
+
+  expect peak > 1_000_000 and polled < 1000 and flushed == 0
 }
 
 type BurstSize = Int where 1 <= it <= 1000
