@@ -1,6 +1,15 @@
-// Helpers for tests whose items are named like "a1", and whose times are whole seconds.
+// What the tests share. Items are named like "a1", and times are whole seconds.
 
 import batcher { Batch, Batcher, Reason, Weight }
+
+// Ranges for generated inputs. They're small so that keys collide, deadlines tie and limits are met
+// exactly.
+pub type ZeroTo4 = Int where 0 <= it <= 4
+pub type ZeroTo6 = Int where 0 <= it <= 6
+pub type ZeroTo12 = Int where 0 <= it <= 12
+pub type OneTo6 = Int where 1 <= it <= 6
+pub type OneTo8 = Int where 1 <= it <= 8
+pub type OneTo20 = Int where 1 <= it <= 20
 
 pub fn at(second: Int) -> Moment { Moment.from_seconds(second) }
 

@@ -2,10 +2,7 @@
 
 import batcher { Batch, Batcher, Budgets, Limits, Reason }
 import random
-
-// The numbers are small so that keys collide, deadlines tie and limits are met exactly.
-type Small = Int where 0 <= it <= 12
-type Positive = Int where 1 <= it <= 8
+import ./helpers { OneTo8, ZeroTo12 }
 
 data Route { host: Int where 0 <= it <= 1, is_urgent: Bool }
 Route is Ordered
@@ -92,9 +89,9 @@ fn Model.flush(edit self) -> List<Batch<Route, Item>> {
 }
 
 type Step =
-  | add(Route, Small)
-  | wait(Small)
-  | turn_clock_back(Small)
+  | add(Route, ZeroTo12)
+  | wait(ZeroTo12)
+  | turn_clock_back(ZeroTo12)
   | poll
   | wake
   | flush
@@ -152,7 +149,7 @@ fn compare(limits: Limits, budgets: Budgets, steps: [Step]) {
   expect left.sorted_by(item => item.route) == added.sorted_by(item => item.route)
 }
 
-test "it agrees with the model" (count: Positive, weight: Positive, age: Small, steps: List<Step>) {
+test "it agrees with the model" (count: OneTo8, weight: OneTo8, age: ZeroTo12, steps: List<Step>) {
   compare(Limits { max_count: count, max_weight: weight, max_age: age * 1s }, Budgets {}, steps)
 }
 
@@ -162,15 +159,15 @@ type FewKeys = Int where 1 <= it <= 3
 test "it agrees with the model under budgets" (
   weight: SmallBudget?,
   keys: FewKeys?,
-  age: Small,
+  age: ZeroTo12,
   steps: List<Step>,
 ) {
   compare(Limits { max_age: age * 1s }, Budgets { weight, keys }, steps)
 }
 
 test "it agrees with the model with a quiet time" (
-  quiet: Small,
-  age: Small,
+  quiet: ZeroTo12,
+  age: ZeroTo12,
   weight: SmallBudget?,
   keys: FewKeys?,
   steps: List<Step>,

@@ -1,7 +1,7 @@
 // What README.md says about the size of a budget.
 
 import batcher { Batch, Batcher, Budgets, Limits, Reason, Weight }
-import ./helpers { add, at, batch, fill }
+import ./helpers { OneTo20, ZeroTo6, add, at, batch, fill }
 
 const limits = Limits { max_age: 60s }
 
@@ -20,11 +20,9 @@ test "with room for every key, the same items are batched" {
     == [batch(["a1", "a2"], 2, :flush), batch(["b1", "b2"], 2, :flush), batch(["c1"], 1, :flush)]
 }
 
-type Room = Int where 1 <= it <= 20
-
 test "more keys than either budget has room for, in turn, all leave alone" (
-  room: Room,
-  extra: Room,
+  room: OneTo20,
+  extra: OneTo20,
 ) {
   (budgets, reason) = each(
     (Budgets { keys: room }, Reason.key_budget),
@@ -43,8 +41,6 @@ test "more keys than either budget has room for, in turn, all leave alone" (
   }
 }
 
-type Small = Int where 0 <= it <= 6
-
 data Arrival { key: Int, weight: Weight, time: Moment }
 
 // Returns the most keys, and the most weight, that arrive within any one `span`.
@@ -60,10 +56,10 @@ fn busiest(arrivals: [Arrival], span: Duration) -> Budgets {
 }
 
 test "budgets with room for all that arrives within the age limit change no batch" (
-  age: Small,
-  quiet: Small?,
-  lateness: Small,
-  steps: List<(Small, Small, Small)>,
+  age: ZeroTo6,
+  quiet: ZeroTo6?,
+  lateness: ZeroTo6,
+  steps: List<(ZeroTo6, ZeroTo6, ZeroTo6)>,
 ) {
   var arrivals = List<Arrival>(), time = at(0)
   for (key, weight, gap) in steps {

@@ -1,7 +1,7 @@
 // What README.md says about a time that's wrong.
 
 import batcher { Batch, Batcher, Budgets, Limits, Reason }
-import ./helpers { add, at, batch, fill }
+import ./helpers { OneTo6, ZeroTo4, add, at, batch, fill }
 
 const limits = Limits { max_age: 60s }
 
@@ -89,67 +89,65 @@ test "a wrong time sends off early the batches that it makes look due" {
   expect batcher.poll(at(3600)) == [batch(["b1"], 1, :age)]
 }
 
-type Small = Int where 0 <= it <= 4
-type Room = Int where 1 <= it <= 6
 type Second = Int where -5000 <= it <= 5000
 
-// An item comes after a gap of this many seconds.
-data Arrival { key: Small, weight: Small, gap: Small }
+// An item that comes `gap` seconds after the one before it.
+data PacedItem { key: ZeroTo4, weight: ZeroTo4, gap: ZeroTo4 }
 
-// Polls and adds for each arrival, from `start`, and returns what left under the arrivals' keys.
+// Polls and adds for each item, from `start`, and returns what left under the items' keys.
 fn replay(
   edit batcher: Batcher<Int, Int>,
-  arrivals: [Arrival],
+  items: [PacedItem],
   start: Moment,
 ) -> List<Batch<Int, Int>> {
   var released = List<Batch<Int, Int>>(), now = start
-  for id, arrival in arrivals {
-    now += arrival.gap * 1s
+  for id, item in items {
+    now += item.gap * 1s
     released += batcher.poll(now)
-    released += batcher.add(arrival.key, id, arrival.weight, now)
+    released += batcher.add(item.key, id, item.weight, now)
   }
 
   (released + batcher.flush()).filter(each => each.key >= 0)
 }
 
-fn small_limits(age: Small, quiet: Small?) -> Limits {
+fn small_limits(age: ZeroTo4, quiet: ZeroTo4?) -> Limits {
   Limits { max_age: age * 2s, quiet_time: quiet.map(seconds => seconds * 1s) }
 }
 
 test "with no budget, an item with a wrong time doesn't affect other keys" (
-  age: Small,
-  quiet: Small?,
-  wrong: List<(Room, Second)>,
-  arrivals: List<Arrival>,
+  age: ZeroTo4,
+  quiet: ZeroTo4?,
+  wrong: List<(OneTo6, Second)>,
+  items: List<PacedItem>,
 ) {
   var fresh = Batcher<Int, Int>.new(small_limits(age, quiet))
   var batcher = Batcher<Int, Int>.new(fresh.limits)
   for (n, second) in wrong { _ = batcher.add(-n, 0, 1, at(second)) }
-  expect replay(edit batcher, arrivals, at(0)) == replay(edit fresh, arrivals, at(0))
+  expect replay(edit batcher, items, at(0)) == replay(edit fresh, items, at(0))
 }
 
 test "each batch from the future makes the key budget one smaller" (
-  age: Small,
-  quiet: Small?,
-  room: Room,
-  from_future: Room,
-  arrivals: List<Arrival>,
+  age: ZeroTo4,
+  quiet: ZeroTo4?,
+  room: OneTo6,
+  from_future: OneTo6,
+  items: List<PacedItem>,
 ) {
   var smaller = Batcher<Int, Int>.new(small_limits(age, quiet), Budgets { keys: room })
   var batcher = Batcher<Int, Int>.new(smaller.limits, Budgets { keys: room + from_future })
   for n in 1..=from_future { _ = batcher.add(-n, 0, 1, at(1_000_000)) }
-  expect replay(edit batcher, arrivals, at(0)) == replay(edit smaller, arrivals, at(0))
+  expect replay(edit batcher, items, at(0)) == replay(edit smaller, items, at(0))
 }
 
 type Recovery = flush | flush_each_key | wait
 
 test "a wrong time leaves no trace after a flush, or once the age limit has passed since it" (
-  age: Small,
-  quiet: Small?,
-  weight: Room?,
-  keys: Room?,
-  wrong: List<(Small, Small, Second)>,
-  arrivals: List<Arrival>,
+  age: ZeroTo4,
+  quiet: ZeroTo4?,
+  weight: OneTo6?,
+  keys: OneTo6?,
+  wrong: List<(ZeroTo4, ZeroTo4, Second)>,
+  items: List<PacedItem>,
 ) {
   var fresh = Batcher<Int, Int>.new(small_limits(age, quiet), Budgets { weight, keys })
   var batcher = Batcher<Int, Int>.new(fresh.limits, fresh.budgets), start = at(0)
@@ -163,5 +161,5 @@ test "a wrong time leaves no trace after a flush, or once the age limit has pass
     }
   }
 
-  expect replay(edit batcher, arrivals, start) == replay(edit fresh, arrivals, start)
+  expect replay(edit batcher, items, start) == replay(edit fresh, items, start)
 }
