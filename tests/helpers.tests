@@ -11,6 +11,8 @@ pub type OneTo6 = Int where 1 <= it <= 6
 pub type OneTo8 = Int where 1 <= it <= 8
 pub type OneTo20 = Int where 1 <= it <= 20
 
+pub const huge = 1 << 62  // Two of these are one more than the largest Int.
+
 pub fn at(second: Int) -> Moment { Moment.from_seconds(second) }
 
 // An item's key is its first letter.
