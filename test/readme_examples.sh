@@ -2,7 +2,7 @@
 # Each of README.md's programs can be released, and prints what its comments say. A release checks
 # more of a package than a caller's `stet build` or `stet prove` does.
 set -e
-. test/caller_setup
+. test/support/new_caller.sh
 
 use_example() {
   awk -v wanted="$1" '/^```/ { is_wanted = $0 == "```stet" && ++seen == wanted; next } is_wanted' \

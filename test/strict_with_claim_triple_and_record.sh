@@ -1,9 +1,10 @@
 #!/bin/sh
-# This is test/strict_caller.sh, for other types.
+# A strict program that claims never to panic can be released, with a triple or a record as its key.
 set -e
-. test/caller_setup
+. test/support/new_caller.sh
 
-write_strict_caller <<'END'
+cat "$package/test/support/every_call.stet.in" - > src/main.stet <<'END'
+
 data Route { port: Int, host: Text, is_urgent: Bool }
 Route is Ordered
 

@@ -1,5 +1,6 @@
 // Measures what a batcher holds after bursts of 100,000 keys, of which every hundredth stays.
-// test/bursts.sh builds and runs it.
+// test/bursts.sh builds it with optimization, and runs it. If it were directly in test/, stet would
+// take it for a script of its own.
 
 import batcher { Batcher }
 import /tests/heap { bytes_held }
