@@ -2,7 +2,7 @@
 // test/bursts.sh builds it with optimization, and runs it. If it were directly in test/, stet would
 // take it for a script of its own.
 
-import batcher { Batcher }
+import batcher { Batcher, Budgets }
 import /tests/heap { bytes_held }
 
 fn add_key(edit numbers: Batcher<Text, Int>, n: Int, now: Moment) {
@@ -25,15 +25,27 @@ fn check(title: Str, held: Int, most: Int) {
   if held > most { panic("that's more than README.md allows") }
 }
 
-fn main() {
-  check("one burst", bytes_held(1000, (edit numbers) => run_bursts(edit numbers, 1)), 7_300_000)
-  check("ten bursts", bytes_held(1000, (edit numbers) => run_bursts(edit numbers, 10)), 8_000_000)
-  for count in [1, 10] {
-    flushed = bytes_held(0, (edit numbers) => {
-      run_bursts(edit numbers, count)
-      _ = numbers.flush()
-    })
+// Checks what some bursts leave, and that a flush frees it.
+fn check_bursts(count: Size, budgets: Budgets, most: Int) {
+  bursts = count.with_noun("burst", "bursts")
+  title = if budgets.weight is none { bursts } else { "{bursts} with a weight budget" }
+  held = bytes_held(1000, budgets: budgets, (edit numbers) => run_bursts(edit numbers, count))
+  check(title, held, most)
 
-    check("{count.with_noun("burst", "bursts")} and a flush", flushed, 0)
-  }
+  flushed = bytes_held(0, budgets: budgets, (edit numbers) => {
+    run_bursts(edit numbers, count)
+    _ = numbers.flush()
+  })
+
+  check("{title}, and a flush", flushed, 0)
+}
+
+fn main() {
+  check_bursts(1, Budgets {}, 7_300_000)
+  check_bursts(10, Budgets {}, 8_000_000)
+
+  // This is never reached, but it makes the batcher keep its index by weight.
+  roomy = Budgets { weight: 1_000_000 }
+  check_bursts(1, roomy, 9_000_000)
+  check_bursts(10, roomy, 9_500_000)
 }
