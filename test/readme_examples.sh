@@ -1,23 +1,17 @@
 #!/bin/sh
-# Each of README.md's programs can be released, and prints what its comments say. A release checks
-# more of a package than a caller's `stet build` or `stet prove` does.
+# README.md's first two programs can be released, and print what it shows. A release checks more of
+# a package than a caller's `stet build` or `stet prove` does.
 set -e
 . test/support/new_caller.sh
 
-use_example() {
-  awk -v wanted="$1" '/^```/ { is_wanted = $0 == "```stet" && ++seen == wanted; next } is_wanted' \
-    "$package/README.md" > src/main.stet
-}
+expect_readme_program 1
+stet run > "$work/printed"
+readme_block text 1 | diff - "$work/printed"
 
-use_example 1
-expect_release_to_print "ann (count): disk full, disk ok" "bob (age): new login"
+expect_readme_program 2
 
-use_example 2
-expect_release_to_print "35s bob (quiet): new login" \
-  "75s ann (quiet): disk full, backup failed, disk ok"
-
-use_example 3
-if [ -s src/main.stet ]; then
-  echo "README.md has a program that this script doesn't release"
+# The third is left to test/readme_claim.sh.
+if [ -n "$(readme_block stet 4)" ]; then
+  echo "README.md has a program that no script releases"
   exit 1
 fi
