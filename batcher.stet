@@ -239,6 +239,7 @@ fn Batcher.release_until(edit self, cutoff: Moment?) -> List<Batch<K, T>> {
       }
     }
 
+    // Each total falls by just what has left.
     invariant @waiting_count() + count_in(released) == (old self).waiting_count()
     invariant @waiting_weight() + weight_in(released) == (old self).waiting_weight()
     decreases @groups.size()

@@ -171,6 +171,7 @@ proof fn totals_have_room<K: Key + Ordered + Copy + Owned, T: Owned>(waiting: Gr
   claim 0 <= waiting.item_count <= waiting.size() * Int.max_value()
   claim 0 <= waiting.weight <= waiting.size() * Int.max_value()
 
+  // Each group's count fits in an Int, and so does its weight.
   sum_bounds(waiting.by_key.entry_list(), entry => entry.value.items.size, 0, Int.max_value())
   sum_bounds(waiting.by_key.entry_list(), entry => entry.value.weight, 0, Int.max_value())
 }

@@ -79,6 +79,7 @@ pub fn run_punctually(limits: Limits, budgets: Budgets, items: [Item]) -> Batche
 
   var batcher = ItemBatcher.new(limits, budgets), sent = Batches()
   for done, item in items {
+    // The batcher stays fit for the laws about one call, and no item is lost.
     invariant batcher.limits == limits and is_accurate(batcher)
     invariant every key: Text {
       items_of(sent, key) + batcher.waiting(key) == items[..done].filter(each => each.key == key)
