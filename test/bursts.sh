@@ -4,5 +4,5 @@ set -e
 work=$(mktemp -d)
 trap 'rm -rf "$work"' EXIT
 
-stet build test/support/bursts.stet -o "$work/bursts"
+stet build test_support/bursts.stet -o "$work/bursts"
 "$work/bursts"

@@ -2,7 +2,7 @@
 # README.md's first two programs can be released, and print what it shows. A release checks more of
 # a package than a caller's `stet build` or `stet prove` does.
 set -e
-. test/support/new_caller.sh
+. test_support/new_caller.sh
 
 expect_readme_program 1
 stet run > "$work/printed"

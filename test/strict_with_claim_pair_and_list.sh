@@ -2,9 +2,9 @@
 # A strict program that claims never to panic can be released, with a pair or a list as its key.
 # Each type takes a while to prove, so test/strict_with_claim_triple_and_record.sh has the rest.
 set -e
-. test/support/new_caller.sh
+. test_support/new_caller.sh
 
-cat "$package/test/support/every_call.stet.in" - > src/main.stet <<'END'
+cat "$package/test_support/every_call.stet.in" - > src/main.stet <<'END'
 
 unique type Reading { value: F64, labels: Map<Text, Int> }
 

@@ -1,9 +1,9 @@
 #!/bin/sh
 # A strict program that claims never to panic can be released, with a triple or a record as its key.
 set -e
-. test/support/new_caller.sh
+. test_support/new_caller.sh
 
-cat "$package/test/support/every_call.stet.in" - > src/main.stet <<'END'
+cat "$package/test_support/every_call.stet.in" - > src/main.stet <<'END'
 
 data Route { port: Int, host: Text, is_urgent: Bool }
 Route is Ordered

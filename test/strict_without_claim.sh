@@ -2,7 +2,7 @@
 # A program that only asks to panic explicitly, and claims nothing, can be released with keys of its
 # own types.
 set -e
-. test/support/new_caller.sh
+. test_support/new_caller.sh
 
 cat > src/main.stet <<'END'
 must only panic explicitly

@@ -1,6 +1,5 @@
 // Measures what a batcher holds after bursts of 100,000 keys, of which every hundredth stays.
-// test/bursts.sh builds it with optimization, and runs it. If it were directly in test/, stet would
-// take it for a script of its own.
+// test/bursts.sh builds it with optimization, and runs it. test/README.md says why it's here.
 
 import batcher { Batcher, Budgets }
 import /tests/heap { bytes_held }
